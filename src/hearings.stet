@@ -3,7 +3,8 @@ import time { Date }
 
 pub data Listing { entered: Date, date: Date, room: Text, judge: Text }
 
-pub type Action = adjourn(Date) | room(Text) | judge(Text)
+// `vacate` holds the position of its target among the case's orders.
+pub type Action = adjourn(Date) | room(Text) | judge(Text) | vacate(Size)
 
 // A case's orders are kept in the file's order, which needn't be the order of their dates.
 pub data Order { name: Text, entered: Date, action: Action }
@@ -13,19 +14,38 @@ pub data Sourced<T> { value: T, source: Size? = none }
 
 pub data Setting { date: Sourced<Date>, room: Sourced<Text>, judge: Sourced<Text> }
 
+pub type Status = not_yet_entered | in_force | vacated(by: Size)
+
+// Returns each order's status at the end of the day `as_of`.
+pub fn statuses(orders: [Order], as_of: Date) -> List<Status> {
+  var found: List<Status> =
+    orders.map(order => if order.entered <= as_of { :in_force } else { :not_yet_entered })
+
+  // An order is only vacated from below, so going upward, its status is final when we reach it.
+  for at, order in reverse orders {
+    if found[at] is :in_force and order.action is :vacate(target) and found[target] is :in_force {
+      found[target] = :vacated(at)
+    }
+  }
+
+  found
+}
+
 // Returns the setting as it was known at the end of the day `as_of`.
 pub fn setting(listing: Listing, orders: [Order], as_of: Date) -> Setting {
+  status = statuses(orders, as_of)
   var date = Sourced { value: listing.date }
   var room = Sourced { value: listing.room }
   var judge = Sourced { value: listing.judge }
   for at, order in orders {
-    if order.entered > as_of { continue }
+    if status[at] is not :in_force { continue }
     match order.action {
       :adjourn(value) => if value > date.value { date = Sourced { value, source: at } }
       :room(value) => if replaces(orders, at, room.source) { room = Sourced { value, source: at } }
       :judge(value) => if replaces(orders, at, judge.source) {
         judge = Sourced { value, source: at }
       }
+      :vacate(_) => {}
     }
   }
 

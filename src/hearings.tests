@@ -37,3 +37,53 @@ test "a backdated order counts from its own date" {
   expect known_on(5, orders).judge.value == "Cruz"
   expect known_on(9, orders).judge.value == "Bell"
 }
+
+test "vacating an adjournment keeps a later change of room" {
+  orders = [order(2, :adjourn(march(9))), order(3, :room("7")), order(4, :vacate(0))]
+  expect known_on(3, orders).date == Sourced { value: march(9), source: 0 }
+  expect known_on(4, orders).date == Sourced { value: march(1) }
+  expect known_on(4, orders).room == Sourced { value: "7", source: 1 }
+}
+
+test "vacating one of two adjournments leaves the other" {
+  first = order(2, :adjourn(march(9)))
+  second = order(3, :adjourn(march(20)))
+  expect known_on(4, [first, second, order(4, :vacate(0))]).date.value == march(20)
+  expect known_on(4, [first, second, order(4, :vacate(1))]).date.value == march(9)
+}
+
+test "each link in a chain of cancellations undoes the one before" {
+  orders = [
+    order(2, :adjourn(march(9))),
+    order(3, :vacate(0)),
+    order(4, :vacate(1)),
+    order(5, :vacate(2)),
+  ]
+  expect known_on(3, orders).date.value == march(1)
+  expect known_on(4, orders).date == Sourced { value: march(9), source: 0 }
+  expect known_on(5, orders).date.value == march(1)
+  expect statuses(orders, january(4)) == [:in_force, :vacated(2), :in_force, :not_yet_entered]
+}
+
+test "an order that's vacated twice returns only when both cancellations are vacated" {
+  orders = [
+    order(2, :room("7")),
+    order(3, :vacate(0)),
+    order(4, :vacate(0)),
+    order(5, :vacate(2)),
+    order(6, :vacate(1)),
+  ]
+  expect known_on(5, orders).room.value == "4"
+  expect known_on(6, orders).room.value == "7"
+}
+
+test "of two adjournments in force, the one to the later date holds" {
+  orders = [
+    order(2, :adjourn(march(20))),
+    order(3, :vacate(0)),
+    order(4, :adjourn(march(9))),
+    order(5, :vacate(1)),
+  ]
+  expect known_on(4, orders).date.value == march(9)
+  expect known_on(5, orders).date == Sourced { value: march(20), source: 0 }
+}
