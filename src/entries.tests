@@ -1,0 +1,51 @@
+import ./helpers { january, march }
+
+test "a listing, whose names may hold spaces" {
+  listing = Listing { entered: january(4), date: march(1), room: "Annex #2", judge: "Inés Ruiz" }
+  expect parse("2027-01-04 | Doe v. Roe | listing | 2027-03-01 | Annex #2 | Inés Ruiz")
+    == Entry { case_name: "Doe v. Roe", body: :listing(listing) }
+}
+
+fn order(action: WrittenAction) -> Entry {
+  Entry { case_name: "C", body: :order(WrittenOrder { name: "O-2", entered: january(5), action }) }
+}
+
+test "each kind of order, however it's spaced" {
+  expect parse("2027-01-05 | C | O-2 | adjourn | 2027-03-09") == order(:adjourn(march(9)))
+  expect parse("2027-01-05|C|O-2|room|7") == order(:room("7"))
+  expect parse("  2027-01-05\t| C\u{a0}| O-2 | judge | Bell ") == order(:judge("Bell"))
+  expect parse("2027-01-05 | C | O-2 | vacate | O-1") == order(:vacate("O-1"))
+}
+
+test "blank lines and comments hold no entry" {
+  expect parse(each("", " \t", "# a | b", "  #")) is none
+}
+
+test "a line with too few or too many fields is malformed" {
+  line = each(
+    "adjourned",
+    "2027-01-05 | C | O-2 | room",
+    "2027-01-05 | C | O-2 | room | 7 | 8",
+    "2027-01-05 | C | listing | room | 7",
+    "2027-01-05 | C | listing | 2027-03-01 | 4 | Ames | Bell",
+  )
+  expect parse(line) fails :wrong_shape
+}
+
+test "a bad date is malformed wherever it stands" {
+  date = each("2027-02-29", "2027-13-01", "2027-1-5", "5 Jan", "2027-01-05 10:00")
+  line = each(
+    "{date} | C | listing | 2027-03-01 | 4 | Ames",
+    "2027-01-05 | C | listing | {date} | 4 | Ames",
+    "{date} | C | O-2 | room | 7",
+    "2027-01-05 | C | O-2 | adjourn | {date}",
+  )
+  expect parse(line) fails :bad_date(text) and text == date
+}
+
+test "other malformed lines" {
+  expect parse("2027-01-05 | C | O-2 | room | ") fails :empty_field(5)
+  expect parse("2027-01-05 | C | O-2 | move | 7") fails :unknown_action("move")
+  expect parse("# note\r2027-01-05 | C | O-2 | room | 7") fails :control_character
+  expect parse([0xff]) fails :not_utf8
+}
