@@ -47,6 +47,12 @@ test "after an adjournment is vacated" with scenarios {
       Date        Case    Room  Judge      Date from  Room from  Judge from
       2027-02-10  CV-101  7     Ames       listing    O-2        listing
       2027-02-15  CR-7    2     Inés Ruiz  listing    listing    O-3
+
+      Case    Order  Entered     Action                 Status
+      CV-101  O-1    2027-01-08  adjourn to 2027-03-01  vacated by O-4
+      CV-101  O-2    2027-01-11  room 7                 in force
+      CV-101  O-4    2027-01-14  vacate O-1             in force
+      CR-7    O-3    2027-01-12  judge Inés Ruiz        in force
       """)
   })
 }
@@ -59,7 +65,23 @@ test "after that cancellation is vacated" with scenarios {
       Date        Case    Room  Judge      Date from  Room from  Judge from
       2027-02-15  CR-7    2     Inés Ruiz  listing    listing    O-3
       2027-03-01  CV-101  7     Ames       O-1        O-2        listing
+
+      Case    Order  Entered     Action                 Status
+      CR-7    O-3    2027-01-12  judge Inés Ruiz        in force
+      CV-101  O-1    2027-01-08  adjourn to 2027-03-01  in force
+      CV-101  O-2    2027-01-11  room 7                 in force
+      CV-101  O-4    2027-01-14  vacate O-1             vacated by O-5
+      CV-101  O-5    2027-01-20  vacate O-4             in force
       """)
+  })
+}
+
+test "an order that another has replaced is shown as superseded" with scenarios {
+  input = "{sample}\n2027-01-21 | CV-101 | O-6 | room | 9\n"
+  with_tool(() => {
+    stdout = run_command("- --as-of 2027-01-21", input: input).stdout
+    expect stdout.contains("CV-101  O-2    2027-01-11  room 7                 superseded\n")
+    expect stdout.contains("CV-101  O-6    2027-01-21  room 9                 in force\n")
   })
 }
 

@@ -2,7 +2,7 @@
 import time { Date }
 import unicode
 import ./calendars { Calendar }
-import ./hearings { Order, Setting }
+import ./hearings { Action, Order, Setting }
 
 data Hearing { case_name: Str, setting: Setting, orders: [Order] }
 
@@ -11,7 +11,7 @@ pub fn render(calendar: Calendar, as_of: Date) -> Text {
   known = known_hearings(calendar, as_of)
   if known.is_empty() { return title + "No hearings were listed.\n" }
 
-  title + hearings_table(known)
+  title + hearings_table(known) + orders_table(known, as_of)
 }
 
 // Sorted by the hearing's date, and then by the case's name.
@@ -50,4 +50,43 @@ fn hearings_table(known: [Hearing]) -> Text {
 // The grammar keeps the name "listing" from any order.
 fn source_name(orders: [Order], source: Size?) -> Text {
   if source is some(at) { orders[at].name } else { "listing" }
+}
+
+// Shows how each setting came about, including the orders that no longer give any part of it.
+fn orders_table(known: [Hearing], as_of: Date) -> Text {
+  var rows: List<List<Text>> = [["Case", "Order", "Entered", "Action", "Status"]]
+  for hearing in known {
+    statuses = hearings.statuses(hearing.orders, as_of)
+    for at, order in hearing.orders {
+      status: Text = match statuses[at] {
+        :not_yet_entered => continue
+        :vacated(by) => "vacated by {hearing.orders[by].name}"
+        :in_force => if is_superseded(hearing, at) { "superseded" } else { "in force" }
+      }
+
+      action = describe(hearing.orders, order.action)
+      rows.push([hearing.case_name, order.name, "{order.entered}", action, status])
+    }
+  }
+
+  if rows.size == 1 { "" } else { "\n" + unicode.format_table(rows, []) }
+}
+
+// Whether another order gives the part of the setting that this one, which is in force, would.
+fn is_superseded(hearing: Hearing, at: Size) -> Bool {
+  match hearing.orders[at].action {
+    :adjourn(_) => hearing.setting.date.source != at
+    :room(_) => hearing.setting.room.source != at
+    :judge(_) => hearing.setting.judge.source != at
+    :vacate(_) => false
+  }
+}
+
+fn describe(orders: [Order], action: Action) -> Text {
+  match action {
+    :adjourn(date) => "adjourn to {date}"
+    :room(room) => "room {room}"
+    :judge(judge) => "judge {judge}"
+    :vacate(target) => "vacate {orders[target].name}"
+  }
 }
