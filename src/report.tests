@@ -1,0 +1,153 @@
+// Compares the whole printed calendar with a slow model, which calls none of the program's code.
+import tasks
+import ./helpers { january, march }
+
+// These have few values, so that ties and backdated orders are common.
+type Case = a | b
+type Day = Int where 1 <= it <= 5
+type Kind = adjourn | room | judge | vacate
+
+// An order's name is its position in the list of steps. `value` is the day in March, the number of
+// the room or the judge, or how many of the case's orders back the target is.
+data Step { of: Case, day: Day, kind: Kind, value: Day }
+data Filed { name: Int, of: Case, day: Int, kind: Kind, value: Int }
+
+// Both cases are listed for March 1. A is listed on January 1, and B on January 2.
+fn listed_on(of: Case) -> Int {
+  if of is :a { 1 } else { 2 }
+}
+
+// Turns any steps into a valid file's orders, by leaving out those that the grammar forbids.
+fn file_orders(steps: [Step]) -> List<Filed> {
+  var filed = List<Filed>()
+  for name, step in steps {
+    var order = Filed { name, of: step.of, day: step.day, kind: step.kind, value: step.value }
+    if step.day < listed_on(step.of) { continue }
+    if step.kind is :adjourn {
+      current = deciding(known(filed, step.of, step.day), :adjourn)?.value else 1
+      if step.value <= current { continue }
+    }
+
+    if step.kind is :vacate {
+      above = known(filed, step.of, step.day).reversed()
+      if above.is_empty() { continue }
+      order.value = above[(step.value - 1) % above.size].name
+    }
+
+    filed.push(order)
+  }
+
+  filed
+}
+
+fn file_text(filed: [Filed], cases: [Case]) -> Text {
+  var text = ""
+  for of in cases {
+    text.add("{january(listed_on(of))} | {of.name} | listing | 2027-03-01 | 0 | 0\n")
+  }
+
+  for order in filed {
+    value = if order.kind is :adjourn { "{march(order.value)}" } else { "{order.value}" }
+    text.add(
+      "{january(order.day)} | {order.of.name} | {order.name} | {order.kind.name} | {value}\n"
+    )
+  }
+
+  text
+}
+
+fn known(filed: [Filed], of: Case, day: Int) -> List<Filed> {
+  filed.filter(order => order.of == of and order.day <= day)
+}
+
+fn canceled_by(orders: [Filed], order: Filed) -> Int? {
+  orders.last_where(other => {
+    other.kind is :vacate and other.value == order.name and canceled_by(orders, other) is none
+  })?.name
+}
+
+fn deciding(orders: [Filed], kind: Kind) -> Filed? {
+  remaining = orders.filter(order => order.kind == kind and canceled_by(orders, order) is none)
+  if kind is :adjourn { return remaining.max_by(order => (order.value, -order.name)) }
+  remaining.max_by(order => (order.day, order.name))
+}
+
+fn model_source(order: Filed?) -> Text { order.map(found => "{found.name}") else "listing" }
+
+fn model_hearing(of: Case, orders: [Filed]) -> Text {
+  date = deciding(orders, :adjourn)
+  room = deciding(orders, :room)
+  judge = deciding(orders, :judge)
+  "{march(date?.value else 1)} {of.name} {room?.value else 0} {judge?.value else 0} "
+    + "{model_source(date)} {model_source(room)} {model_source(judge)}"
+}
+
+fn model_order(orders: [Filed], order: Filed) -> Text {
+  value = if order.kind is :adjourn { "to {march(order.value)}" } else { "{order.value}" }
+  status: Text = if canceled_by(orders, order) is some(name) {
+    "vacated by {name}"
+  } else if order.kind is :vacate or deciding(orders, order.kind) == order {
+    "in force"
+  } else {
+    "superseded"
+  }
+
+  "{order.of.name} {order.name} {january(order.day)} {order.kind.name} {value} {status}"
+}
+
+// The lines of the calendar, with one space between words.
+fn model(filed: [Filed], day: Int) -> List<Text> {
+  cases = Case.all
+    .filter(of => listed_on(of) <= day)
+    .sorted_by(of => model_hearing(of, known(filed, of, day)))
+  var lines: List<Text> = ["Hearing calendar as known on {january(day)}", ""]
+  lines.push("Date Case Room Judge Date from Room from Judge from")
+  for of in cases { lines.push(model_hearing(of, known(filed, of, day))) }
+  if filed.any(order => order.day <= day) { lines.append(["", "Case Order Entered Action Status"]) }
+  for of in cases {
+    orders = known(filed, of, day)
+    for order in orders { lines.push(model_order(orders, order)) }
+  }
+
+  lines
+}
+
+fn printed(file: [u8], day: Int) -> Text { render(calendars.parse(file), january(day)) }
+
+test "matches the model on every day" (steps: List<Step>) {
+  filed = file_orders(steps)
+  for day in 1..=5 {
+    lines =
+      printed(file_text(filed, [:b, :a]), day).lines().map(line => line.words().list().join(" "))
+    expect lines == model(filed, day)
+  }
+}
+
+test "deleting all that was entered after a day doesn't change that day's calendar" (
+  steps: List<Step>,
+) {
+  filed = file_orders(steps)
+  for day in 1..=5 {
+    cases = Case.all.filter(of => listed_on(of) <= day)
+    earlier = filed.filter(order => order.day <= day)
+    expect printed(file_text(filed, Case.all), day) == printed(file_text(earlier, cases), day)
+  }
+}
+
+test "a damaged file is printed or rejected, with no panic or hang" (position: u16, new_byte: u8?) {
+  var file = copy """
+    # Each kind of line
+    2027-01-01 | A | listing | 2027-03-01 | 4 | Inés
+    2027-01-02 | A | 1 | adjourn | 2027-03-09
+    2027-01-03 | A | 2 | room | 7
+    2027-01-03 | A | 3 | judge | Bell
+    2027-01-04 | A | 4 | vacate | 1
+    2027-01-05 | A | 5 | vacate | 4
+    """.bytes
+  at = Int(position) % file.size
+  if new_byte is some(byte) { file[at] = byte } else { file.truncate(at) }
+  damaged_line = file[..at].count(byte => byte == '\n') + 1
+  tasks.isolated(limits: tasks.Limits { cpu: :total(1s), memory: 1 << 28 }, () => {
+    _ = printed(file, 31) catch rejected { expect rejected.mistakes[0].line_number >= damaged_line }
+  })
+}
