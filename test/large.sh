@@ -1,0 +1,23 @@
+#!/bin/sh
+# Runs the built program, $PROGRAM, on a calendar with many cases and on one with a long docket.
+set -eu
+
+awk 'BEGIN {
+  for (i = 0; i < 100000; i++) print "2027-01-01 | C" i " | listing | 2027-03-01 | 4 | Ames"
+  for (i = 0; i < 100000; i++) {
+    print "2027-01-02 | C" i " | A | adjourn | 2027-04-01"
+    print "2027-01-03 | C" i " | R | room | 7"
+    print "2027-01-04 | C" i " | V | vacate | A"
+  }
+}' > wide
+"$PROGRAM" wide --as-of 2027-01-04 > out
+[ "$(grep -c '^2027-03-01  C[0-9]* *7  *Ames  *listing  *R  *listing$' out)" = 100000 ]
+
+# Each order vacates the one before, so an even number of them leaves the adjournment in force.
+awk 'BEGIN {
+  print "2027-01-01 | C | listing | 2027-03-01 | 4 | Ames"
+  print "2027-01-02 | C | 0 | adjourn | 2027-04-01"
+  for (i = 1; i <= 200000; i++) print "2027-01-03 | C | " i " | vacate | " i - 1
+}' > chain
+"$PROGRAM" chain --as-of 2027-01-03 > out
+grep -q '^2027-04-01  C ' out
