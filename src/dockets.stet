@@ -8,6 +8,8 @@ pub type Docket {
   pub readonly orders: List<Order> = [],
   positions: Map<Text, Size> = Map(),  // Each order's position, by its name.
 }
+  claim hearings.targets_are_above(@orders)
+  claim every name, at in @positions { at < @orders.size and @orders[at].name == name }
 
 pub type Refusal =
   | name_taken(Text)

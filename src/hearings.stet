@@ -16,13 +16,61 @@ pub data Setting { date: Sourced<Date>, room: Sourced<Text>, judge: Sourced<Text
 
 pub type Status = not_yet_entered | in_force | vacated(by: Size)
 
+pub spec fn vacates(order: Order, at: Int) -> Bool {
+  order.action is :vacate(target) and target == at
+}
+
+pub spec fn targets_are_above(orders: [Order]) -> Bool {
+  every at, order in orders {
+    if order.action is :vacate(target) { target < at }
+  }
+}
+
+// An order is in force if it has been entered, and no order that's in force vacates it.
+pub spec fn is_in_force(orders: [Order], as_of: Date, at: Int) -> Bool {
+  decreases orders.size - at
+
+  0 <= at < orders.size and orders[at].entered <= as_of and every below in at + 1..orders.size {
+    not (vacates(orders[below], at) and is_in_force(orders, as_of, below))
+  }
+}
+
 // Returns each order's status at the end of the day `as_of`.
 pub fn statuses(orders: [Order], as_of: Date) -> List<Status> {
+  proved require targets_are_above(orders)
+  claim result.size == orders.size
+  claim every at, status in result { (status is :in_force) == is_in_force(orders, as_of, at) }
+  claim every at, status in result { (status is :not_yet_entered) == (orders[at].entered > as_of) }
+  claim every at, status in result {
+    if status is :vacated(by) { is_in_force(orders, as_of, by) and vacates(orders[by], at) }
+  }
+
   var found: List<Status> =
     orders.map(order => if order.entered <= as_of { :in_force } else { :not_yet_entered })
 
   // An order is only vacated from below, so going upward, its status is final when we reach it.
   for at, order in reverse orders {
+    invariant found.size == orders.size
+    invariant every i, status in found {
+      (status is :not_yet_entered) == (orders[i].entered > as_of)
+    }
+
+    invariant every i, status in found {
+      if status is :vacated(by) { is_in_force(orders, as_of, by) and vacates(orders[by], i) }
+    }
+
+    invariant every i in at..orders.size {
+      if is_in_force(orders, as_of, i) and orders[i].action is :vacate(target) {
+        found[target] is not :in_force
+      }
+    }
+
+    invariant every i in at..orders.size {
+      (found[i] is :in_force) == is_in_force(orders, as_of, i)
+    }
+
+    prove (found[at] is :in_force) == is_in_force(orders, as_of, at)
+
     if found[at] is :in_force and order.action is :vacate(target) and found[target] is :in_force {
       found[target] = :vacated(at)
     }
@@ -33,6 +81,8 @@ pub fn statuses(orders: [Order], as_of: Date) -> List<Status> {
 
 // Returns the setting as it was known at the end of the day `as_of`.
 pub fn setting(listing: Listing, orders: [Order], as_of: Date) -> Setting {
+  proved require targets_are_above(orders)
+
   status = statuses(orders, as_of)
   var date = Sourced { value: listing.date }
   var room = Sourced { value: listing.room }

@@ -2,9 +2,10 @@
 import time { Date }
 import unicode
 import ./calendars { Calendar }
+import ./dockets { Docket }
 import ./hearings { Action, Order, Setting }
 
-data Hearing { case_name: Str, setting: Setting, orders: [Order] }
+data Hearing { case_name: Str, setting: Setting, docket: read Docket }
 
 pub fn render(calendar: Calendar, as_of: Date) -> Text {
   title = "Hearing calendar as known on {as_of}\n\n"
@@ -20,7 +21,7 @@ fn known_hearings(calendar: Calendar, as_of: Date) -> List<Hearing> {
   for case_name, docket in calendar.dockets {
     if docket.listing.entered > as_of { continue }
     setting = hearings.setting(docket.listing, docket.orders, as_of)
-    known.push(Hearing { case_name, setting, orders: docket.orders })
+    known.push(Hearing { case_name, setting, docket })
   }
 
   known.sort_by(hearing => (hearing.setting.date.value, hearing.case_name))
@@ -38,9 +39,9 @@ fn hearings_table(known: [Hearing]) -> Text {
       hearing.case_name,
       room.value,
       judge.value,
-      source_name(hearing.orders, date.source),
-      source_name(hearing.orders, room.source),
-      source_name(hearing.orders, judge.source),
+      source_name(hearing.docket.orders, date.source),
+      source_name(hearing.docket.orders, room.source),
+      source_name(hearing.docket.orders, judge.source),
     ])
   }
 
@@ -56,15 +57,15 @@ fn source_name(orders: [Order], source: Size?) -> Text {
 fn orders_table(known: [Hearing], as_of: Date) -> Text {
   var rows: List<List<Text>> = [["Case", "Order", "Entered", "Action", "Status"]]
   for hearing in known {
-    statuses = hearings.statuses(hearing.orders, as_of)
-    for at, order in hearing.orders {
+    statuses = hearings.statuses(hearing.docket.orders, as_of)
+    for at, order in hearing.docket.orders {
       status: Text = match statuses[at] {
         :not_yet_entered => continue
-        :vacated(by) => "vacated by {hearing.orders[by].name}"
+        :vacated(by) => "vacated by {hearing.docket.orders[by].name}"
         :in_force => if is_superseded(hearing, at) { "superseded" } else { "in force" }
       }
 
-      action = describe(hearing.orders, order.action)
+      action = describe(hearing.docket.orders, order.action)
       rows.push([hearing.case_name, order.name, "{order.entered}", action, status])
     }
   }
@@ -74,7 +75,7 @@ fn orders_table(known: [Hearing], as_of: Date) -> Text {
 
 // Whether another order gives the part of the setting that this one, which is in force, would.
 fn is_superseded(hearing: Hearing, at: Size) -> Bool {
-  match hearing.orders[at].action {
+  match hearing.docket.orders[at].action {
     :adjourn(_) => hearing.setting.date.source != at
     :room(_) => hearing.setting.room.source != at
     :judge(_) => hearing.setting.judge.source != at
