@@ -79,9 +79,87 @@ pub fn statuses(orders: [Order], as_of: Date) -> List<Status> {
   found
 }
 
+// The date is the latest that the listing or an adjournment in force gives. Of several that give
+// it, the source is the first.
+pub spec fn is_right_date(
+  listing: Listing,
+  orders: [Order],
+  as_of: Date,
+  date: Sourced<Date>,
+) -> Bool {
+  has_source = if date.source is some(at) {
+    is_in_force(orders, as_of, at)
+      and orders[at].action == :adjourn(date.value)
+      and date.value > listing.date
+  } else {
+    date.value == listing.date
+  }
+
+  has_source and every other, order in orders {
+    if is_in_force(orders, as_of, other) and order.action is :adjourn(to) {
+      to <= date.value and (date.source is none or to < date.value or (date.source else 0) <= other)
+    }
+  }
+}
+
+// Whether `source` is the order at `other`, or was entered after it. A day's orders go by position.
+pub spec fn is_no_older(orders: [Order], source: Size?, other: Int) -> Bool {
+  at = source else return false
+  at < orders.size
+    and 0 <= other < orders.size
+    and (orders[other].entered < orders[at].entered
+      or (orders[other].entered == orders[at].entered and other <= at))
+}
+
+// The room is that of the newest room order in force, or the listing's if there is none.
+pub spec fn is_right_room(
+  listing: Listing,
+  orders: [Order],
+  as_of: Date,
+  room: Sourced<Text>,
+) -> Bool {
+  has_source = if room.source is some(at) {
+    is_in_force(orders, as_of, at) and orders[at].action == :room(room.value)
+  } else {
+    room.value == listing.room
+  }
+
+  has_source and every other, order in orders {
+    if is_in_force(orders, as_of, other) and order.action is :room(_) {
+      is_no_older(orders, room.source, other)
+    }
+  }
+}
+
+// The same goes for the judge.
+pub spec fn is_right_judge(
+  listing: Listing,
+  orders: [Order],
+  as_of: Date,
+  judge: Sourced<Text>,
+) -> Bool {
+  has_source = if judge.source is some(at) {
+    is_in_force(orders, as_of, at) and orders[at].action == :judge(judge.value)
+  } else {
+    judge.value == listing.judge
+  }
+
+  has_source and every other, order in orders {
+    if is_in_force(orders, as_of, other) and order.action is :judge(_) {
+      is_no_older(orders, judge.source, other)
+    }
+  }
+}
+
 // Returns the setting as it was known at the end of the day `as_of`.
 pub fn setting(listing: Listing, orders: [Order], as_of: Date) -> Setting {
   proved require targets_are_above(orders)
+  claim is_right_date(listing, orders, as_of, result.date)
+  claim is_right_room(listing, orders, as_of, result.room)
+  claim is_right_judge(listing, orders, as_of, result.judge)
+
+  // Nobody is called to court before the date that they were first given.
+  claim result.date.value >= listing.date
 
   status = statuses(orders, as_of)
   var date = Sourced { value: listing.date }
