@@ -1,4 +1,6 @@
 // Works out one case's setting from its listing and its orders.
+part proofs/hearings
+
 import time { Date }
 
 pub data Listing { entered: Date, date: Date, room: Text, judge: Text }
@@ -154,6 +156,7 @@ pub spec fn is_right_judge(
 // Returns the setting as it was known at the end of the day `as_of`.
 pub fn setting(listing: Listing, orders: [Order], as_of: Date) -> Setting {
   proved require targets_are_above(orders)
+  claim never panics
   claim is_right_date(listing, orders, as_of, result.date)
   claim is_right_room(listing, orders, as_of, result.room)
   claim is_right_judge(listing, orders, as_of, result.judge)

@@ -1,0 +1,109 @@
+// Rules that compare two settings of one case.
+part of hearings
+
+spec fn is_known(orders: [Order], as_of: Date, at: Int) -> Bool {
+  0 <= at < orders.size and orders[at].entered <= as_of
+}
+
+// Whether `b` has each order of `a` that was entered by `as_of`, at the same position.
+spec fn keeps_known_orders(a: [Order], b: [Order], as_of: Date) -> Bool {
+  every at, order in a {
+    if order.entered <= as_of { at < b.size and b[at] == order }
+  }
+}
+
+// Orders entered after the chosen date can be appended or rewritten without changing the setting.
+pub proof fn later_orders_have_no_influence(listing: Listing, a: [Order], b: [Order], as_of: Date) {
+  require targets_are_above(a), targets_are_above(b)
+  require keeps_known_orders(a, b, as_of), keeps_known_orders(b, a, as_of)
+  claim setting(listing, a, as_of) == setting(listing, b, as_of)
+
+  same_in_force_from(a, b, as_of, 0)
+}
+
+proof fn same_in_force_from(a: [Order], b: [Order], as_of: Date, start: Int) {
+  require keeps_known_orders(a, b, as_of), keeps_known_orders(b, a, as_of)
+  claim every at in start..max(a.size, b.size) {
+    is_in_force(a, as_of, at) == is_in_force(b, as_of, at)
+  }
+
+  decreases max(a.size, b.size) - start
+
+  if start < max(a.size, b.size) {
+    same_in_force_from(a, b, as_of, start + 1)
+    prove is_in_force(a, as_of, start) == is_in_force(b, as_of, start)
+  }
+}
+
+// Whether `after` is `before` and one more order, entered by `as_of`, that vacates `target`.
+spec fn adds_cancellation(before: [Order], after: [Order], as_of: Date, target: Int) -> Bool {
+  after.size == before.size + 1
+    and before.is_prefix_of(after)
+    and 0 <= target < before.size
+    and vacates(after[before.size], target)
+    and after[before.size].entered <= as_of
+}
+
+// Vacating an adjournment takes it out of force, and leaves every other order as it was.
+pub proof fn vacating_an_adjournment_undoes_only_that(
+  listing: Listing,
+  before: [Order],
+  after: [Order],
+  as_of: Date,
+  adjournment: Size,
+) {
+  require targets_are_above(before), adds_cancellation(before, after, as_of, adjournment)
+  require before[adjournment].action is :adjourn(_)
+  claim every at in 0..before.size {
+    is_in_force(after, as_of, at) == (at != adjournment and is_in_force(before, as_of, at))
+  }
+
+  claim setting(listing, after, as_of).date.source != adjournment
+  claim setting(listing, after, as_of).room == setting(listing, before, as_of).room
+  claim setting(listing, after, as_of).judge == setting(listing, before, as_of).judge
+
+  only_target_leaves_from(before, after, as_of, adjournment, 0)
+}
+
+proof fn only_target_leaves_from(
+  before: [Order],
+  after: [Order],
+  as_of: Date,
+  target: Size,
+  start: Size,
+) {
+  require adds_cancellation(before, after, as_of, target), before[target].action is not :vacate(_)
+  claim every at in start..before.size {
+    is_in_force(after, as_of, at) == (at != target and is_in_force(before, as_of, at))
+  }
+
+  decreases before.size - start
+
+  if start < before.size {
+    only_target_leaves_from(before, after, as_of, target, start + 1)
+    prove is_in_force(after, as_of, before.size)
+    prove is_in_force(after, as_of, start)
+      == (start != target and is_in_force(before, as_of, start))
+  }
+}
+
+// Vacating an adjournment's only cancellation brings it back, whatever else has been ordered. The
+// hearing is then on its date, unless another adjournment in force gives a later one.
+pub proof fn vacating_a_cancellation_restores(
+  listing: Listing,
+  before: [Order],
+  after: [Order],
+  as_of: Date,
+  adjournment: Size,
+  cancellation: Size,
+  to: Date,
+) {
+  require targets_are_above(before), adds_cancellation(before, after, as_of, cancellation)
+  require is_known(before, as_of, adjournment), before[adjournment].action == :adjourn(to)
+  require every at, order in before { vacates(order, adjournment) == (at == cancellation) }
+  claim is_in_force(after, as_of, adjournment)
+  claim setting(listing, after, as_of).date.value >= to
+
+  prove is_in_force(after, as_of, before.size)
+  prove not is_in_force(after, as_of, cancellation)
+}
