@@ -10,6 +10,7 @@ pub type Docket {
 }
   claim hearings.targets_are_above(@orders)
   claim every name, at in @positions { at < @orders.size and @orders[at].name == name }
+  claim every at, order in @orders { @positions.get(order.name) == at }
 
 pub type Refusal =
   | name_taken(Text)
@@ -31,7 +32,41 @@ pub fn Refusal.message(self) -> Text {
 
 pub fn Docket.new(take listing: Listing) -> Docket { Docket { listing } }
 
+// Whether the clerk's order may follow these. An adjournment is judged by what was known on its own
+// date, so appending a line never makes one above it wrong.
+pub spec fn fits(listing: Listing, orders: [Order], written: WrittenOrder) -> Bool {
+  is_new = every order in orders { order.name != written.name }
+  is_new and written.entered >= listing.entered and match written.action {
+    :adjourn(date) => date > listing.date and every at, order in orders {
+      if hearings.is_in_force(orders, written.entered, at) and order.action is :adjourn(to) {
+        date > to
+      }
+    }
+    :vacate(name) => any order in orders { order.name == name and order.entered <= written.entered }
+    :room(_) | :judge(_) => true
+  }
+}
+
+// Whether `order` says what the clerk wrote, where `above` are the orders before it.
+pub spec fn records(order: Order, written: WrittenOrder, above: [Order]) -> Bool {
+  order.name == written.name and order.entered == written.entered and match written.action {
+    :adjourn(date) => order.action == :adjourn(date)
+    :room(room) => order.action == :room(room)
+    :judge(judge) => order.action == :judge(judge)
+    :vacate(name) => order.action is :vacate(at) and at < above.size and above[at].name == name
+  }
+}
+
 pub fn Docket.add(edit self, written: WrittenOrder) {
+  claim succeeds == fits(@listing, old @orders, written)
+  claim @listing == old @listing
+  claim if fails { @orders == old @orders }
+  claim if succeeds {
+    @orders.last() is some(added)
+      and @orders == old @orders + [added]
+      and records(added, written, old @orders)
+  }
+
   if @positions.has(written.name) { fail Refusal.name_taken(written.name) }
   if written.entered < @listing.entered { fail Refusal.before_listing(@listing.entered) }
   action = @checked_action(written)
