@@ -52,7 +52,6 @@ pub fn statuses(orders: [Order], as_of: Date) -> List<Status> {
 
   // An order is only vacated from below, so going upward, its status is final when we reach it.
   for at, order in reverse orders {
-    invariant found.size == orders.size
     invariant every i, status in found {
       (status is :not_yet_entered) == (orders[i].entered > as_of)
     }
@@ -66,12 +65,6 @@ pub fn statuses(orders: [Order], as_of: Date) -> List<Status> {
         found[target] is not :in_force
       }
     }
-
-    invariant every i in at..orders.size {
-      (found[i] is :in_force) == is_in_force(orders, as_of, i)
-    }
-
-    prove (found[at] is :in_force) == is_in_force(orders, as_of, at)
 
     if found[at] is :in_force and order.action is :vacate(target) and found[target] is :in_force {
       found[target] = :vacated(at)

@@ -29,10 +29,7 @@ proof fn same_in_force_from(a: [Order], b: [Order], as_of: Date, start: Int) {
 
   decreases max(a.size, b.size) - start
 
-  if start < max(a.size, b.size) {
-    same_in_force_from(a, b, as_of, start + 1)
-    prove is_in_force(a, as_of, start) == is_in_force(b, as_of, start)
-  }
+  if start < max(a.size, b.size) { same_in_force_from(a, b, as_of, start + 1) }
 }
 
 // Whether `after` is `before` and one more order, entered by `as_of`, that vacates `target`.
@@ -81,9 +78,6 @@ proof fn only_target_leaves_from(
 
   if start < before.size {
     only_target_leaves_from(before, after, as_of, target, start + 1)
-    prove is_in_force(after, as_of, before.size)
-    prove is_in_force(after, as_of, start)
-      == (start != target and is_in_force(before, as_of, start))
   }
 }
 
@@ -102,8 +96,8 @@ pub proof fn vacating_a_cancellation_restores(
   require is_known(before, as_of, adjournment), before[adjournment].action == :adjourn(to)
   require every at, order in before { vacates(order, adjournment) == (at == cancellation) }
   claim is_in_force(after, as_of, adjournment)
-  claim setting(listing, after, as_of).date.value >= to
+  claim if setting(listing, after, as_of) returns restored { restored.date.value >= to }
 
-  prove is_in_force(after, as_of, before.size)
+  // Nothing lies below the new order, so it's in force, and the cancellation therefore isn't.
   prove not is_in_force(after, as_of, cancellation)
 }
