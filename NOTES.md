@@ -21,3 +21,16 @@
 5. An adjournment never moves a hearing earlier.
 6. A malformed entry, or a reference to an order that doesn't appear earlier, is reported with its
    line number, and no calendar is printed.
+
+## Other rules that a user would notice
+- Hearings are sorted by date, and then by the bytes of the case's name. Each case's orders are
+  listed in the file's order.
+- A hearing stays on the calendar after its date has passed, and an order may be entered after it.
+- An order that's already vacated may be vacated again. It returns only when no cancellation of it
+  is in force, and until then its status names the lowest of those in the file.
+- If two adjournments in force give the same date, the higher in the file is credited.
+- A bad line is left out while the rest is checked, so lines that rely on it are reported too. It
+  has to be corrected where it stands, since no appended order can mend it.
+- An ASCII control character other than a tab makes a line malformed, even in a comment. A
+  byte-order mark, CR LF line endings and a last line with no ending are accepted.
+- A tab or another character in a name that could disturb a terminal is printed as U+FFFD.
