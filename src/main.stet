@@ -1,6 +1,7 @@
 // hearings FILE --as-of DATE
 import cli
 import io
+import printf
 import system
 import time { Date }
 import ./calendars
@@ -26,7 +27,8 @@ fn main() -> u8 {
 
   calendar = calendars.parse(file) catch rejected {
     for mistake in rejected.mistakes {
-      Log.line("hearings: line {mistake.line_number}: {system.unquoted_line(mistake.message)}")
+      message = printf.replace_control_chars(mistake.message)
+      Log.line("hearings: line {mistake.line_number}: {system.unquoted_line(message)}")
     }
 
     return exit_bad_entries

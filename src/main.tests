@@ -98,6 +98,77 @@ test "bad entries stop the calendar, even if they're dated after the chosen day"
   })
 }
 
+// A tab, the C1 controls NEL and CSI, a line separator, and a direction override and isolate.
+const disturbing: List<Char> = ['\t', '\u{85}', '\u{9b}', '\u{2028}', '\u{202e}', '\u{2066}']
+
+// Prints a file that has `mark` in each kind of name, and in each column that can show one.
+fn print_names_with(mark: Str) -> CommandResult {
+  run_command("- --as-of 2027-01-09", input: """
+    2027-01-04 | C{mark}1 | listing | 2027-03-01 | R{mark}1 | J{mark}1
+    2027-01-04 | C{mark}2 | listing | 2027-03-01 | R{mark}1 | J{mark}1
+    2027-01-05 | C{mark}2 | O{mark}1 | adjourn | 2027-03-09
+    2027-01-05 | C{mark}2 | O{mark}2 | room | R{mark}2
+    2027-01-05 | C{mark}2 | O{mark}3 | judge | J{mark}2
+    2027-01-05 | C{mark}2 | O{mark}4 | room | R{mark}3
+    2027-01-05 | C{mark}2 | O{mark}5 | vacate | O{mark}4
+    """)
+}
+
+test "a name can't disturb a terminal from the tables" with scenarios {
+  with_tool(() => {
+    expected = """
+      Hearing calendar as known on 2027-01-09
+
+      Date        Case  Room  Judge  Date from  Room from  Judge from
+      2027-03-01  C?1   R?1   J?1    listing    listing    listing
+      2027-03-09  C?2   R?2   J?2    O?1        O?2        O?3
+
+      Case  Order  Entered     Action                 Status
+      C?2   O?1    2027-01-05  adjourn to 2027-03-09  in force
+      C?2   O?2    2027-01-05  room R?2               in force
+      C?2   O?3    2027-01-05  judge J?2              in force
+      C?2   O?4    2027-01-05  room R?3               vacated by O?5
+      C?2   O?5    2027-01-05  vacate O?4             in force
+      """.replace("?", "\u{fffd}")
+    for char in disturbing { expect print_names_with("{char}") == printing(expected) }
+    for mark in ["\u{200e}", "\u{200f}", "\u{61c}"] {
+      expect print_names_with(mark) == print_names_with("")
+    }
+  })
+}
+
+test "a name can't disturb a terminal from an error" with scenarios {
+  input = """
+    2027-01-04 | C?1 | listing | 2027-03-01 | 4 | Ames
+    2027-01-06 | C?1 | O?1 | room | 7
+    2027-01-04 | C?1 | listing | 2027-03-01 | 4 | Ames
+    2027-01-06 | C?2 | O?1 | room | 7
+    2027-01-06 | C?1 | O?1 | room | 7
+    2027-01-06 | C?1 | O?2 | vacate | O?3
+    2027-01-05 | C?1 | O?2 | vacate | O?1
+    2027-01-06 | C?1 | O?2 | ro?om | 7
+    2027?01-06 | C?1 | O?2 | room | 7
+    2027-01-06 | C?1 | O?2 | room | \u{1b}[2J
+    """
+  stderr = """
+    hearings: line 3: case "C?1" is already listed
+    hearings: line 4: case "C?2" has no valid listing above this line
+    hearings: line 5: this case already has an order "O?1"
+    hearings: line 6: this case has no valid order "O?3" above this line
+    hearings: line 7: the order is dated before "O?1" was entered, on 2027-01-06
+    hearings: line 8: "ro?om" isn't an action: expected adjourn, room, judge or vacate
+    hearings: line 9: "2027?01-06" isn't a real date in the form YYYY-MM-DD
+    hearings: line 10: the line has a control character in it
+
+    """.replace("?", "\u{fffd}")
+  with_tool(() => {
+    for char in disturbing + ['\u{200e}'] {
+      expect run_command("- --as-of 2027-01-09", input: input.replace("?", "{char}"))
+        == CommandResult { exit_code: 1, stderr }
+    }
+  })
+}
+
 test "a missing file or a bad command line exits with 2" with scenarios {
   with_tool(() => {
     expect run_command("x --as-of 2027-01-10")
