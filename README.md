@@ -43,6 +43,7 @@ Give `-` as the file to read standard input.
 | 1 | The file has bad entries. Each is reported with its line number, and no calendar is printed. |
 | 2 | The command line is wrong, or the file can't be read. |
 | 3 | The output couldn't be written. |
+| 141 | The output's reader went away, as `head` does. No error is printed. |
 
 ## The file
 

@@ -25,6 +25,20 @@ END
 expect_exit 0 "$PROGRAM" in --as-of 2027-01-08
 expect_text out '2027-03-01  CV-101  4     Ames   O-1'
 
+# Output that can't be written, because it's closed or the disk is full.
+expect_exit 3 sh -c '"$PROGRAM" in --as-of 2027-01-08 >&-'
+expect_text err 'hearings: the output is incomplete: '
+if [ -c /dev/full ]; then
+  expect_exit 3 sh -c '"$PROGRAM" in --as-of 2027-01-08 > /dev/full'
+  expect_text err 'hearings: the output is incomplete: "standard output": the disk is full'
+fi
+
+# A reader that leaves early, from a calendar that's too long for a pipe to hold.
+awk 'BEGIN { for (i = 0; i < 50000; i++) print "2027-01-04|" i "|listing|2027-02-10|4|Ames" }' > long
+{ "$PROGRAM" long --as-of 2027-01-08 2> err && echo 0 > code || echo $? > code; } | head -n 1 > out
+[ "$(cat code)" = 141 ]
+[ ! -s err ]
+
 echo '2027-01-09 | CV-101 | O-2 | vacate | O-7' >> in
 expect_exit 1 "$PROGRAM" in --as-of 2027-01-08
 expect_text err 'line 3: '
