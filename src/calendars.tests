@@ -1,3 +1,5 @@
+import ./file_model { Fields }
+
 fn mistakes_in(file: Str) -> List<Text> {
   _ = parse(file) catch rejected {
     return rejected.mistakes.map(mistake => "{mistake.line_number}: {mistake.message}")
@@ -52,4 +54,109 @@ test "every mistake is reported, by a line number that counts comments and blank
     `13: the order is dated before its case was listed, on 2027-01-04`,
     `14: the order is dated before "O-2" was entered, on 2027-01-05`,
   ]
+}
+
+// Writes a calendar out again, a case at a time.
+fn fields_in(calendar: Calendar) -> List<Fields> {
+  var lines = List<Fields>()
+  for name, docket in calendar.dockets {
+    listing = docket.listing
+    lines.push([
+      "{listing.entered}",
+      name,
+      "listing",
+      "{listing.date}",
+      listing.room,
+      listing.judge,
+    ])
+    for order in docket.orders {
+      action: Fields = match order.action {
+        :adjourn(date) => ["adjourn", "{date}"]
+        :room(room) => ["room", room]
+        :judge(judge) => ["judge", judge]
+        :vacate(target) => ["vacate", docket.orders[target].name]
+      }
+
+      start: Fields = ["{order.entered}", name, order.name]
+      lines.push(start + action)
+    }
+  }
+
+  lines
+}
+
+// Either just the model's bad lines are reported, or every entry is kept as it was written.
+fn expect_models_verdict(file: [u8]) {
+  verdict = file_model.judge(file)
+  calendar = parse(file) catch rejected {
+    expect rejected.mistakes.map(mistake => mistake.line_number) == verdict.bad_lines
+    expect not verdict.bad_lines.is_empty()
+    return
+  }
+
+  expect verdict.bad_lines == []
+  expect fields_in(calendar).sorted_by(fields => fields[1])
+    == verdict.accepted.sorted_by(fields => fields[1])
+}
+
+// These have few values, so that names clash and dates tie.
+type Case = a | b | c
+type Few = Int where 1 <= it <= 4
+type Kind = listing | adjourn | room | judge | vacate | comment | blank | garbage
+data Line { of: Case, day: Few, name: Few, kind: Kind, value: Few }
+
+fn Line.text(self) -> Text {
+  start = "2027-01-0{@day} | {@of.name}"
+  match @kind {
+    :listing => "{start} | listing | 2027-03-0{@value} | {@name} | J{@value}"
+    :adjourn => "{start} | {@name} | adjourn | 2027-03-0{@value}"
+    :room | :judge | :vacate => "{start} | {@name} | {@kind.name} | {@value}"
+    :comment => "# {start} | {@name} | room | {@value}"
+    :blank => ""
+    :garbage => "{start} | {@name} | {@value}"
+  }
+}
+
+test "a file of any lines is judged as the model judges it" (lines: List<Line>) {
+  texts: List<Text> =
+    ["2027-01-02 | a | listing | 2027-03-01 | 4 | Ames"] + lines.map(line => line.text())
+  file = texts.join("\n")
+  expect_models_verdict(file)
+
+  // Few such files are valid, so also try one without the bad lines.
+  bad_lines = file_model.judge(file).bad_lines
+  var mended = ""
+  for at, text in texts {
+    if not bad_lines.has(at + 1) { mended.add("{text}\n") }
+  }
+
+  expect parse(mended) succeeds
+  expect_models_verdict(mended)
+}
+
+const each_kind_of_line = "\u{feff}# Orders\r\n" + """
+  2027-01-01|A|listing|2027-02-28|4|Inés
+
+  2027-01-02|A|1|adjourn|2027-03-09
+  2027-01-03 | A | 2 | room | 7
+  2027-01-03|A|3|judge|Bell
+  2027-01-04|A|4|vacate|1
+  2027-01-05|A|5|adjourn|2027-03-02
+  """
+
+test "a file that's cut short, or has lost a byte, is judged as the model judges it" {
+  file = each_kind_of_line.bytes
+  for at in 0..file.size {
+    expect_models_verdict(file[..at])
+    expect_models_verdict(concat([file[..at], file[at + 1..]]))
+  }
+}
+
+test "a file with a changed or an added byte is judged as the model judges it" {
+  byte: u8 = each('|', '\n', '\r', '\t', ' ', '#', '0', '2', '9', 'x', 0, 0x1f, 0x7f, 0xff)
+  file = each_kind_of_line.bytes
+  for at in 0..file.size {
+    expect_models_verdict(concat([file[..at], [byte], file[at + 1..]]))
+    expect_models_verdict(concat([file[..at], [byte], file[at..]]))
+  }
 }
