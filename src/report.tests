@@ -2,8 +2,14 @@
 import tasks
 import ./helpers { january, march }
 
+// By their bytes, these sort differently than they would by number, or with case ignored.
+table Case | label: Str {
+  a        | "b"
+  b        | "C9"
+  c        | "C10"
+}
+
 // These have few values, so that ties and backdated orders are common.
-type Case = a | b
 type Day = Int where 1 <= it <= 5
 type Kind = adjourn | room | judge | vacate
 
@@ -12,19 +18,22 @@ type Kind = adjourn | room | judge | vacate
 data Step { of: Case, day: Day, kind: Kind, value: Day }
 data Filed { name: Int, of: Case, day: Int, kind: Kind, value: Int }
 
-// Both cases are listed for March 1. A is listed on January 1, and B on January 2.
-fn listed_on(of: Case) -> Int {
-  if of is :a { 1 } else { 2 }
-}
+// Each case has its own room and judge. It's listed on a day in January, for a day in March.
+type EarlyDay = Int where 1 <= it <= 2
+data Listed { on: EarlyDay, date: EarlyDay }
+data Listings { by_case: [Listed; 3] }
+
+fn Listings.get(self, of: Case) -> Listed { @by_case[Int(of)] }
 
 // Turns any steps into a valid file's orders, by leaving out those that the grammar forbids.
-fn file_orders(steps: [Step]) -> List<Filed> {
+fn file_orders(listings: Listings, steps: [Step]) -> List<Filed> {
   var filed = List<Filed>()
   for name, step in steps {
     var order = Filed { name, of: step.of, day: step.day, kind: step.kind, value: step.value }
-    if step.day < listed_on(step.of) { continue }
+    if step.day < listings.get(step.of).on { continue }
     if step.kind is :adjourn {
-      current = deciding(known(filed, step.of, step.day), :adjourn)?.value else 1
+      current =
+        deciding(known(filed, step.of, step.day), :adjourn)?.value else listings.get(step.of).date
       if step.value <= current { continue }
     }
 
@@ -40,20 +49,24 @@ fn file_orders(steps: [Step]) -> List<Filed> {
   filed
 }
 
-fn file_text(filed: [Filed], cases: [Case]) -> Text {
-  var text = ""
-  for of in cases {
-    text.add("{january(listed_on(of))} | {of.name} | listing | 2027-03-01 | 0 | 0\n")
-  }
-
+// Each listing is just above its case's first order, or else at the end.
+fn file_text(listings: Listings, filed: [Filed], cases: [Case]) -> Text {
+  var text = "", unlisted = copy cases
   for order in filed {
+    if unlisted.find(order.of) is some(at) { text.add(listing_text(listings, unlisted.remove(at))) }
     value = if order.kind is :adjourn { "{march(order.value)}" } else { "{order.value}" }
     text.add(
-      "{january(order.day)} | {order.of.name} | {order.name} | {order.kind.name} | {value}\n"
+      "{january(order.day)} | {order.of.label} | {order.name} | {order.kind.name} | {value}\n"
     )
   }
 
+  for of in unlisted { text.add(listing_text(listings, of)) }
   text
+}
+
+fn listing_text(listings: Listings, of: Case) -> Text {
+  Listed { on, date } = listings.get(of)
+  "{january(on)} | {of.label} | listing | {march(date)} | R{of.name} | J{of.name}\n"
 }
 
 fn known(filed: [Filed], of: Case, day: Int) -> List<Filed> {
@@ -74,11 +87,13 @@ fn deciding(orders: [Filed], kind: Kind) -> Filed? {
 
 fn model_source(order: Filed?) -> Text { order.map(found => "{found.name}") else "listing" }
 
-fn model_hearing(of: Case, orders: [Filed]) -> Text {
+fn model_hearing(listings: Listings, of: Case, orders: [Filed]) -> Text {
   date = deciding(orders, :adjourn)
   room = deciding(orders, :room)
   judge = deciding(orders, :judge)
-  "{march(date?.value else 1)} {of.name} {room?.value else 0} {judge?.value else 0} "
+  room_name = room.map(order => "{order.value}") else "R{of.name}"
+  judge_name = judge.map(order => "{order.value}") else "J{of.name}"
+  "{march(date?.value else listings.get(of).date)} {of.label} {room_name} {judge_name} "
     + "{model_source(date)} {model_source(room)} {model_source(judge)}"
 }
 
@@ -92,17 +107,21 @@ fn model_order(orders: [Filed], order: Filed) -> Text {
     "superseded"
   }
 
-  "{order.of.name} {order.name} {january(order.day)} {order.kind.name} {value} {status}"
+  "{order.of.label} {order.name} {january(order.day)} {order.kind.name} {value} {status}"
 }
 
 // The lines of the calendar, with one space between words.
-fn model(filed: [Filed], day: Int) -> List<Text> {
+fn model(listings: Listings, filed: [Filed], day: Int) -> List<Text> {
   cases = Case.all
-    .filter(of => listed_on(of) <= day)
-    .sorted_by(of => model_hearing(of, known(filed, of, day)))
+    .filter(of => listings.get(of).on <= day)
+    .sorted_by(of => model_hearing(listings, of, known(filed, of, day)))
   var lines: List<Text> = ["Hearing calendar as known on {january(day)}", ""]
+  if cases.is_empty() { return lines + ["No hearings were listed."] }
   lines.push("Date Case Room Judge Date from Room from Judge from")
-  for of in cases { lines.push(model_hearing(of, known(filed, of, day))) }
+  for of in cases {
+    lines.push(model_hearing(listings, of, known(filed, of, day)))
+  }
+
   if filed.any(order => order.day <= day) { lines.append(["", "Case Order Entered Action Status"]) }
   for of in cases {
     orders = known(filed, of, day)
@@ -114,23 +133,26 @@ fn model(filed: [Filed], day: Int) -> List<Text> {
 
 fn printed(file: [u8], day: Int) -> Text { render(calendars.parse(file), january(day)) }
 
-test "matches the model on every day" (steps: List<Step>) {
-  filed = file_orders(steps)
+test "matches the model on every day" (listings: Listings, steps: List<Step>) {
+  filed = file_orders(listings, steps)
   for day in 1..=5 {
-    lines =
-      printed(file_text(filed, [:b, :a]), day).lines().map(line => line.words().list().join(" "))
-    expect lines == model(filed, day)
+    lines = printed(file_text(listings, filed, Case.all), day)
+      .lines()
+      .map(line => line.words().list().join(" "))
+    expect lines == model(listings, filed, day)
   }
 }
 
 test "deleting all that was entered after a day doesn't change that day's calendar" (
+  listings: Listings,
   steps: List<Step>,
 ) {
-  filed = file_orders(steps)
+  filed = file_orders(listings, steps)
   for day in 1..=5 {
-    cases = Case.all.filter(of => listed_on(of) <= day)
+    cases = Case.all.filter(of => listings.get(of).on <= day)
     earlier = filed.filter(order => order.day <= day)
-    expect printed(file_text(filed, Case.all), day) == printed(file_text(earlier, cases), day)
+    expect printed(file_text(listings, filed, Case.all), day)
+      == printed(file_text(listings, earlier, cases), day)
   }
 }
 
