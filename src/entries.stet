@@ -32,8 +32,65 @@ pub fn Malformed.message(self) -> Text {
   }
 }
 
+spec fn has_control_character(line: [u8]) -> Bool {
+  any byte in line { byte is 0..=8 | 10..=31 | 127 }
+}
+
+spec fn is_date(field: Str) -> Bool { time.parsed_date(field) is not none }
+
+// Whether a line's fields have one of the five forms in README.md.
+spec fn are_well_formed(fields: [Str]) -> Bool {
+  if fields.size < 5 or not is_date(fields[0]) { return false }
+  if any field in fields { field.is_empty() } { return false }
+  if fields[2] == "listing" { return fields.size == 6 and is_date(fields[3]) }
+  fields.size == 5 and match fields[3] {
+    "adjourn" => is_date(fields[4])
+    "room" | "judge" | "vacate" => true
+    else => false
+  }
+}
+
+// Whether `entry` says just what these fields do.
+spec fn spell(fields: [Str], entry: Entry) -> Bool {
+  fields.size >= 5 and fields[1] == entry.case_name and match entry.body {
+    :listing(listing) => fields.size == 6
+      and time.parsed_date(fields[0]) == listing.entered
+      and fields[2] == "listing"
+      and time.parsed_date(fields[3]) == listing.date
+      and fields[4] == listing.room
+      and fields[5] == listing.judge
+    :order(order) => time.parsed_date(fields[0]) == order.entered
+      and fields[2] == order.name
+      and order.name != "listing"
+      and match order.action {
+        :adjourn(date) => fields[3] == "adjourn" and time.parsed_date(fields[4]) == date
+        :room(room) => fields[3] == "room" and fields[4] == room
+        :judge(judge) => fields[3] == "judge" and fields[4] == judge
+        :vacate(name) => fields[3] == "vacate" and fields[4] == name
+      }
+  }
+}
+
 // Returns none for a blank line or a comment.
 pub fn parse(line: [u8]) -> Entry? {
+  claim never panics
+  claim terminates
+
+  // A line is refused exactly when it's malformed, and skipped only if it's blank or a comment.
+  claim if line.utf8() is some(whole) and not has_control_character(line) {
+    text = unicode.trim(whole)
+    fields = text.split('|').map(field => unicode.trim(field))
+    if text.is_empty() or text[0] == '#' {
+      succeeds and result is none
+    } else if are_well_formed(fields) {
+      succeeds and result is some(entry) and spell(fields, entry)
+    } else {
+      fails
+    }
+  } else {
+    fails
+  }
+
   text = unicode.trim(decode(line))
   if text.is_empty() or text.starts_with("#") { return none }
 
