@@ -57,6 +57,18 @@ pub spec fn records(order: Order, written: WrittenOrder, above: [Order]) -> Bool
   }
 }
 
+// The order that the clerk's becomes. For one that fits, the target is always found.
+pub spec fn recorded(above: [Order], written: WrittenOrder) -> Order {
+  action: Action = match written.action {
+    :adjourn(date) => :adjourn(date)
+    :room(room) => :room(room)
+    :judge(judge) => :judge(judge)
+    :vacate(name) => :vacate(Size.of(above.find_where(order => order.name == name) else 0) else 0)
+  }
+
+  Order { name: written.name, entered: written.entered, action }
+}
+
 pub fn Docket.add(edit self, written: WrittenOrder) {
   claim succeeds == fits(@listing, old @orders, written)
   claim @listing == old @listing
@@ -65,6 +77,7 @@ pub fn Docket.add(edit self, written: WrittenOrder) {
     @orders.last() is some(added)
       and @orders == old @orders + [added]
       and records(added, written, old @orders)
+      and added == recorded(old @orders, written)
   }
 
   if @positions.has(written.name) { fail Refusal.name_taken(written.name) }
