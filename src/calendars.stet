@@ -1,4 +1,6 @@
 // Reads a whole calendar file.
+part proofs/calendars
+
 import ./dockets { Docket }
 import ./entries { Body, Entry }
 import ./hearings { Listing, Order }
@@ -45,10 +47,62 @@ pub spec fn extended(above: History?, body: Body) -> History? {
   }
 }
 
+// What a line holds when it's read by itself. Only claims use this.
+pub type Line = skipped | malformed | entry(Entry)
+
+fn read_line(line: [u8]) -> Line {
+  entry = entries.parse(line) catch _ { return :malformed }
+  :entry(entry else return :skipped)
+}
+
+pub fn read_lines(file: [u8]) -> List<Line> { split_lines(file).map(read_line) }
+
+// What the good lines say of a case.
+pub spec fn history_in(lines: [Line], case_name: Text) -> History? {
+  last = lines.last() else return none
+  above = history_in(lines[..lines.size - 1], case_name)
+  if last is :entry(entry) and entry.case_name == case_name and may_follow(above, entry.body) {
+    extended(above, entry.body)
+  } else {
+    above
+  }
+}
+
+spec fn is_bad(line: Line, above: [Line]) -> Bool {
+  match line {
+    :skipped => false
+    :malformed => true
+    :entry(entry) => not may_follow(history_in(above, entry.case_name), entry.body)
+  }
+}
+
+pub spec fn bad_line_numbers(lines: [Line]) -> [Int] {
+  last = lines.last() else return []
+  above = lines[..lines.size - 1]
+  if is_bad(last, above) { bad_line_numbers(above) + [lines.size] } else { bad_line_numbers(above) }
+}
+
 // Goes on past a bad line, so that the clerk hears of all the mistakes at once.
 pub fn parse(file: [u8]) -> Calendar {
+  spec lines = read_lines(file)
+  claim never panics
+
+  // A file is refused exactly when it has a bad line, and each of those is reported once, in order.
+  claim succeeds == bad_line_numbers(lines).is_empty()
+  claim if fails Rejected { mistakes } {
+    mistakes.map(mistake => mistake.line_number) == bad_line_numbers(lines)
+  }
+
+  // No entry is lost, added or given to another case.
+  claim if succeeds {
+    every name: Text { result.history(name) == history_in(lines, name) }
+  }
+
   var calendar = Calendar {}, mistakes = List<Mistake>()
   for at, line in split_lines(file) {
+    invariant every name: Text { calendar.history(name) == history_in(lines[..at], name) }
+    invariant mistakes.map(mistake => mistake.line_number) == bad_line_numbers(lines[..at])
+
     calendar.add_line(line) catch problem {
       message = match problem {
         entries.Malformed(malformed) => malformed.message()
@@ -66,6 +120,13 @@ pub fn parse(file: [u8]) -> Calendar {
 
 // Allows for the byte-order mark and the CR LF line endings of Windows editors.
 fn split_lines(file: [u8]) -> List<[u8]> {
+  // Each LF ends a line, and a line loses nothing but a CR at its end.
+  spec parts = file[if file.starts_with("\u{feff}") { 3 } else { 0 }..].parts('\n')
+  claim result.size == parts.size
+  claim every at, whole in parts {
+    if whole.ends_with("\r") { whole == result[at] + ['\r'] } else { whole == result[at] }
+  }
+
   body = file.strip_prefix("\u{feff}") else file
   body.split('\n').map(line => line.strip_suffix("\r") else line)
 }

@@ -103,9 +103,9 @@ fn expect_models_verdict(file: [u8]) {
 type Case = a | b | c
 type Few = Int where 1 <= it <= 4
 type Kind = listing | adjourn | room | judge | vacate | comment | blank | garbage
-data Line { of: Case, day: Few, name: Few, kind: Kind, value: Few }
+data Draft { of: Case, day: Few, name: Few, kind: Kind, value: Few }
 
-fn Line.text(self) -> Text {
+fn Draft.text(self) -> Text {
   start = "2027-01-0{@day} | {@of.name}"
   match @kind {
     :listing => "{start} | listing | 2027-03-0{@value} | {@name} | J{@value}"
@@ -117,9 +117,9 @@ fn Line.text(self) -> Text {
   }
 }
 
-test "a file of any lines is judged as the model judges it" (lines: List<Line>) {
+test "a file of any lines is judged as the model judges it" (drafts: List<Draft>) {
   texts: List<Text> =
-    ["2027-01-02 | a | listing | 2027-03-01 | 4 | Ames"] + lines.map(line => line.text())
+    ["2027-01-02 | a | listing | 2027-03-01 | 4 | Ames"] + drafts.map(draft => draft.text())
   file = texts.join("\n")
   expect_models_verdict(file)
 
