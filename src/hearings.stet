@@ -37,6 +37,13 @@ pub spec fn is_in_force(orders: [Order], as_of: Date, at: Int) -> Bool {
   }
 }
 
+// Whether an order in force, at `start` or below, vacates the one at `at`.
+pub spec fn is_vacated_from(orders: [Order], as_of: Date, at: Int, start: Int) -> Bool {
+  any by, order in orders {
+    by >= start and vacates(order, at) and is_in_force(orders, as_of, by)
+  }
+}
+
 // Returns each order's status at the end of the day `as_of`.
 pub fn statuses(orders: [Order], as_of: Date) -> List<Status> {
   proved require targets_are_above(orders)
@@ -45,6 +52,11 @@ pub fn statuses(orders: [Order], as_of: Date) -> List<Status> {
   claim every at, status in result { (status is :not_yet_entered) == (orders[at].entered > as_of) }
   claim every at, status in result {
     if status is :vacated(by) { is_in_force(orders, as_of, by) and vacates(orders[by], at) }
+  }
+
+  // Of several cancellations in force, the lowest in the file is named.
+  claim every at, status in result {
+    if status is :vacated(by) { not is_vacated_from(orders, as_of, at, by + 1) }
   }
 
   var found: List<Status> =
@@ -58,6 +70,10 @@ pub fn statuses(orders: [Order], as_of: Date) -> List<Status> {
 
     invariant every i, status in found {
       if status is :vacated(by) { is_in_force(orders, as_of, by) and vacates(orders[by], i) }
+    }
+
+    invariant every i, status in found {
+      if status is :vacated(by) { not is_vacated_from(orders, as_of, i, by + 1) }
     }
 
     invariant every i in at..orders.size {
@@ -150,6 +166,7 @@ pub spec fn is_right_judge(
 pub fn setting(listing: Listing, orders: [Order], as_of: Date) -> Setting {
   proved require targets_are_above(orders)
   claim never panics
+  claim terminates
   claim is_right_date(listing, orders, as_of, result.date)
   claim is_right_room(listing, orders, as_of, result.room)
   claim is_right_judge(listing, orders, as_of, result.judge)

@@ -101,3 +101,98 @@ pub proof fn vacating_a_cancellation_restores(
   // Nothing lies below the new order, so it's in force, and the cancellation therefore isn't.
   prove not is_in_force(after, as_of, cancellation)
 }
+
+// Vacating a cancellation at once gives back the very setting from before it, and every order's
+// status. What was canceled may be of any kind, and needn't have been in force.
+pub proof fn vacating_a_cancellation_at_once_undoes_it(
+  listing: Listing,
+  before: [Order],
+  canceled: [Order],
+  restored: [Order],
+  as_of: Date,
+  target: Size,
+) {
+  require targets_are_above(before), adds_cancellation(before, canceled, as_of, target)
+  require adds_cancellation(canceled, restored, as_of, before.size)
+  claim setting(listing, restored, as_of) == setting(listing, before, as_of)
+  claim every at in 0..before.size { statuses(restored, as_of)[at] == statuses(before, as_of)[at] }
+
+  prove is_in_force(restored, as_of, canceled.size)
+  prove not is_in_force(restored, as_of, before.size)
+
+  undone_from(before, canceled, restored, as_of, target, 0)
+}
+
+proof fn undone_from(
+  before: [Order],
+  canceled: [Order],
+  restored: [Order],
+  as_of: Date,
+  target: Size,
+  start: Size,
+) {
+  require adds_cancellation(before, canceled, as_of, target)
+  require adds_cancellation(canceled, restored, as_of, before.size)
+  claim every at in start..before.size {
+    is_in_force(restored, as_of, at) == is_in_force(before, as_of, at)
+  }
+
+  decreases before.size - start
+
+  prove is_in_force(restored, as_of, canceled.size)
+  prove not is_in_force(restored, as_of, before.size)
+
+  if start < before.size {
+    undone_from(before, canceled, restored, as_of, target, start + 1)
+  }
+}
+
+// Whether `without` is `orders`, except that the one at `target` hasn't been entered by `as_of`.
+spec fn leaves_out(orders: [Order], without: [Order], as_of: Date, target: Int) -> Bool {
+  without.size == orders.size and every at, order in without {
+    if at == target { order.entered > as_of } else { order == orders[at] }
+  }
+}
+
+// Vacating any order gives the setting that the remaining orders give, as if it had never been
+// entered. So vacating a cancellation undoes it exactly, whatever was ordered in between.
+pub proof fn a_vacated_order_might_never_have_been_entered(
+  listing: Listing,
+  before: [Order],
+  after: [Order],
+  without: [Order],
+  as_of: Date,
+  target: Size,
+) {
+  require targets_are_above(before), targets_are_above(without)
+  require adds_cancellation(before, after, as_of, target),
+    leaves_out(before, without, as_of, target)
+  claim setting(listing, after, as_of) == setting(listing, without, as_of)
+
+  prove is_in_force(after, as_of, before.size)
+
+  as_if_left_out_from(before, after, without, as_of, target, 0)
+}
+
+proof fn as_if_left_out_from(
+  before: [Order],
+  after: [Order],
+  without: [Order],
+  as_of: Date,
+  target: Size,
+  start: Size,
+) {
+  require adds_cancellation(before, after, as_of, target),
+    leaves_out(before, without, as_of, target)
+  claim every at in start..before.size {
+    is_in_force(after, as_of, at) == is_in_force(without, as_of, at)
+  }
+
+  decreases before.size - start
+
+  prove is_in_force(after, as_of, before.size)
+
+  if start < before.size {
+    as_if_left_out_from(before, after, without, as_of, target, start + 1)
+  }
+}
