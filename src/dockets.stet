@@ -1,4 +1,6 @@
 // A docket is one case's listing and orders. It refuses an order that doesn't fit those before it.
+part proofs/dockets
+
 import time { Date }
 import ./entries { WrittenOrder }
 import ./hearings { Action, Listing, Order }

@@ -1,0 +1,35 @@
+// Rules about what an accepted order does to its case's setting.
+part of dockets
+
+// An accepted adjournment never calls anyone to court sooner, on whatever day the calendar is read.
+// On the day that it's entered, it moves the hearing later, to the date that the clerk wrote.
+pub proof fn an_adjournment_only_moves_a_hearing_later(
+  listing: Listing,
+  before: [Order],
+  after: [Order],
+  written: WrittenOrder,
+  to: Date,
+  as_of: Date,
+) {
+  require hearings.targets_are_above(before), written.action == :adjourn(to)
+  require fits(listing, before, written), after == before + [recorded(before, written)]
+
+  spec was = hearings.setting(listing, before, as_of).date.value
+  spec now = hearings.setting(listing, after, as_of).date.value
+  claim now >= was
+  claim if as_of == written.entered { now == to and now > was }
+
+  others_stay_from(before, after, as_of, 0)
+}
+
+proof fn others_stay_from(before: [Order], after: [Order], as_of: Date, start: Size) {
+  require after.size == before.size + 1, before.is_prefix_of(after)
+  require after[before.size].action is not :vacate(_)
+  claim every at in start..before.size {
+    hearings.is_in_force(after, as_of, at) == hearings.is_in_force(before, as_of, at)
+  }
+
+  decreases before.size - start
+
+  if start < before.size { others_stay_from(before, after, as_of, start + 1) }
+}
