@@ -15,10 +15,47 @@ pub fn render(calendar: Calendar, as_of: Date) -> Text {
   title + hearings_table(known) + orders_table(known, as_of)
 }
 
+spec fn is_known_hearing(calendar: Calendar, as_of: Date, hearing: Hearing) -> Bool {
+  calendar.dockets.get(hearing.case_name) is some(docket)
+    and hearing.docket.listing == docket.listing
+    and hearing.docket.orders == docket.orders
+    and docket.listing.entered <= as_of
+    and hearings.is_right_date(docket.listing, docket.orders, as_of, hearing.setting.date)
+    and hearings.is_right_room(docket.listing, docket.orders, as_of, hearing.setting.room)
+    and hearings.is_right_judge(docket.listing, docket.orders, as_of, hearing.setting.judge)
+}
+
+spec fn comes_before(a: Hearing, b: Hearing) -> Bool {
+  a.setting.date.value < b.setting.date.value
+    or (a.setting.date.value == b.setting.date.value and a.case_name < b.case_name)
+}
+
 // Sorted by the hearing's date, and then by the case's name.
 fn known_hearings(calendar: Calendar, as_of: Date) -> List<Hearing> {
+  // Each hearing is that of a known case, and has that case's own setting.
+  claim every hearing in result { is_known_hearing(calendar, as_of, hearing) }
+
+  // No known case is left out.
+  claim every case_name, docket in calendar.dockets {
+    if docket.listing.entered <= as_of {
+      any hearing in result { hearing.case_name == case_name }
+    }
+  }
+
+  // They're in order, and no case is there twice.
+  claim every i, first in result {
+    every j in i + 1..result.size {
+      first.case_name != result[j].case_name and comes_before(first, result[j])
+    }
+  }
+
   var known = List<Hearing>()
   for case_name, docket in calendar.dockets {
+    invariant every hearing in known { not _rest.has(hearing.case_name) }
+    invariant every i, first in known {
+      every j, second in known { i == j or first.case_name != second.case_name }
+    }
+
     if docket.listing.entered > as_of { continue }
     setting = hearings.setting(docket.listing, docket.orders, as_of)
     known.push(Hearing { case_name, setting, docket })
