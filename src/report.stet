@@ -1,4 +1,6 @@
 // Lays out the calendar as it was known on a date.
+part proofs/tables
+
 import time { Date }
 import unicode
 import ./calendars { Calendar }
@@ -8,6 +10,19 @@ import ./hearings { Action, Order, Setting }
 data Hearing { case_name: Str, setting: Setting, docket: read Docket }
 
 pub fn render(calendar: Calendar, as_of: Date) -> Text {
+  // The page holds the rows of all the known hearings and their orders, and nothing else.
+  spec shown = known_hearings(calendar, as_of)
+  claim if not shown.is_empty() {
+    hearings_part = unicode.format_table(hearing_rows(shown), [])
+    orders_part = unicode.format_table(order_rows(shown, as_of), [])
+    start = "Hearing calendar as known on ".bytes + time.date_text(as_of) + "\n\n" + hearings_part
+    if all_order_cells(shown, as_of).is_empty() {
+      result == start
+    } else {
+      result == start + "\n" + orders_part
+    }
+  }
+
   title = "Hearing calendar as known on {as_of}\n\n"
   known = known_hearings(calendar, as_of)
   if known.is_empty() { return title + "No hearings were listed.\n" }
@@ -20,9 +35,14 @@ spec fn is_known_hearing(calendar: Calendar, as_of: Date, hearing: Hearing) -> B
     and hearing.docket.listing == docket.listing
     and hearing.docket.orders == docket.orders
     and docket.listing.entered <= as_of
-    and hearings.is_right_date(docket.listing, docket.orders, as_of, hearing.setting.date)
-    and hearings.is_right_room(docket.listing, docket.orders, as_of, hearing.setting.room)
-    and hearings.is_right_judge(docket.listing, docket.orders, as_of, hearing.setting.judge)
+    and has_right_setting(hearing, as_of)
+}
+
+spec fn has_right_setting(hearing: Hearing, as_of: Date) -> Bool {
+  (listing, orders) = (hearing.docket.listing, hearing.docket.orders)
+  hearings.is_right_date(listing, orders, as_of, hearing.setting.date)
+    and hearings.is_right_room(listing, orders, as_of, hearing.setting.room)
+    and hearings.is_right_judge(listing, orders, as_of, hearing.setting.judge)
 }
 
 spec fn comes_before(a: Hearing, b: Hearing) -> Bool {
@@ -65,11 +85,17 @@ fn known_hearings(calendar: Calendar, as_of: Date) -> List<Hearing> {
   known
 }
 
-fn hearings_table(known: [Hearing]) -> Text {
+fn hearings_table(known: [Hearing]) -> Text { unicode.format_table(hearing_rows(known), []) }
+
+fn hearing_rows(known: [Hearing]) -> List<List<Text>> {
+  claim result == [hearing_headings()] + known.map(hearing_cells)
+
   var rows: List<List<Text>> = [
     ["Date", "Case", "Room", "Judge", "Date from", "Room from", "Judge from"],
   ]
-  for hearing in known {
+  for at, hearing in known {
+    invariant rows == [hearing_headings()] + known[..at].map(hearing_cells)
+
     Setting { date, room, judge } = hearing.setting
     rows.push([
       "{date.value}",
@@ -82,7 +108,7 @@ fn hearings_table(known: [Hearing]) -> Text {
     ])
   }
 
-  unicode.format_table(rows, [])
+  rows
 }
 
 // The grammar keeps the name "listing" from any order.
@@ -92,10 +118,27 @@ fn source_name(orders: [Order], source: Size?) -> Text {
 
 // Shows how each setting came about, including the orders that no longer give any part of it.
 fn orders_table(known: [Hearing], as_of: Date) -> Text {
+  proved require every hearing in known { has_right_setting(hearing, as_of) }
+
+  rows = order_rows(known, as_of)
+  if rows.size == 1 { "" } else { "\n" + unicode.format_table(rows, []) }
+}
+
+fn order_rows(known: [Hearing], as_of: Date) -> List<List<Text>> {
+  proved require every hearing in known { has_right_setting(hearing, as_of) }
+  claim result == [order_headings()] + all_order_cells(known, as_of)
+
   var rows: List<List<Text>> = [["Case", "Order", "Entered", "Action", "Status"]]
-  for hearing in known {
+  for done, hearing in known {
+    invariant rows == [order_headings()] + all_order_cells(known[..done], as_of)
+
     statuses = hearings.statuses(hearing.docket.orders, as_of)
     for at, order in hearing.docket.orders {
+      invariant rows
+        == [order_headings()]
+          + all_order_cells(known[..done], as_of)
+          + order_cells_above(hearing, as_of, at)
+
       status: Text = match statuses[at] {
         :not_yet_entered => continue
         :vacated(by) => "vacated by {hearing.docket.orders[by].name}"
@@ -107,7 +150,7 @@ fn orders_table(known: [Hearing], as_of: Date) -> Text {
     }
   }
 
-  if rows.size == 1 { "" } else { "\n" + unicode.format_table(rows, []) }
+  rows
 }
 
 // Whether another order gives the part of the setting that this one, which is in force, would.
