@@ -1,5 +1,5 @@
 // Works out one case's setting from its listing and its orders.
-part proofs/hearings
+part proofs/hearings, proofs/agreement
 
 import time { Date }
 
