@@ -1,6 +1,7 @@
 // Reads a whole calendar file.
 part proofs/calendars
 
+import time { Date }
 import ./dockets { Docket }
 import ./entries { Body, Entry }
 import ./hearings { Listing, Order }

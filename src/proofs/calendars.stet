@@ -38,3 +38,97 @@ proof fn orders_come_from_lines(lines: [Line], case_name: Text) {
 
   if lines.size > 0 { orders_come_from_lines(lines[..lines.size - 1], case_name) }
 }
+
+spec fn is_entered_by(line: Line, as_of: Date) -> Bool {
+  line is :entry(entry) and match entry.body {
+    :listing(listing) => listing.entered <= as_of
+    :order(order) => order.entered <= as_of
+  }
+}
+
+// The listings and orders that were entered by `as_of`, in the file's order.
+pub spec fn known_entries(lines: [Line], as_of: Date) -> [Line] {
+  lines.filter(line => is_entered_by(line, as_of))
+}
+
+pub spec fn is_listed_by(history: History?, as_of: Date) -> Bool {
+  history is some(found) and found.listing.entered <= as_of
+}
+
+// Whether two histories of a case differ only in what was entered after `as_of`.
+pub spec fn histories_agree(a: History?, b: History?, as_of: Date) -> Bool {
+  if a is some(x) and b is some(y) and is_listed_by(a, as_of) {
+    x.listing == y.listing and hearings.agree(x.orders, y.orders, as_of)
+  } else {
+    not is_listed_by(a, as_of) and not is_listed_by(b, as_of)
+  }
+}
+
+pub proof fn the_same_known_entries_give_agreeing_histories(
+  a: [Line],
+  b: [Line],
+  as_of: Date,
+  case_name: Text,
+) {
+  require bad_line_numbers(a).is_empty(), bad_line_numbers(b).is_empty()
+  require known_entries(a, as_of) == known_entries(b, as_of)
+  require a.size <= 1 << 56, b.size <= 1 << 56
+  claim histories_agree(history_in(a, case_name), history_in(b, case_name), as_of)
+
+  decreases a.size + b.size
+
+  // Take the last line off a file if it isn't known. Otherwise, both end with the same entry.
+  (a_above, b_above) = (a[..max(a.size - 1, 0)], b[..max(b.size - 1, 0)])
+  if a.last() is some(last) and not is_entered_by(last, as_of) {
+    the_same_known_entries_give_agreeing_histories(a_above, b, as_of, case_name)
+    if history_in(a_above, case_name) is some(x)
+        and history_in(b, case_name) is some(y)
+        and x.listing.entered <= as_of
+        and last is :entry(entry)
+        and entry.body is :order(written) {
+      dockets.a_later_order_keeps_agreement(
+        x.orders,
+        y.orders,
+        as_of,
+        dockets.recorded(x.orders, written),
+      )
+    }
+  } else if b.last() is some(last) and not is_entered_by(last, as_of) {
+    the_same_known_entries_give_agreeing_histories(a, b_above, as_of, case_name)
+    if history_in(a, case_name) is some(x)
+        and history_in(b_above, case_name) is some(y)
+        and x.listing.entered <= as_of
+        and last is :entry(entry)
+        and entry.body is :order(written) {
+      dockets.a_later_order_keeps_agreement(
+        x.orders,
+        y.orders,
+        as_of,
+        dockets.recorded(y.orders, written),
+      )
+    }
+  } else if a.last() is some(last) {
+    prove known_entries(a, as_of) == known_entries(a_above, as_of) + [last]
+    prove b.size > 0
+    prove known_entries(b, as_of) == known_entries(b_above, as_of) + [b[b.size - 1]]
+    prove b[b.size - 1] == last
+    the_same_known_entries_give_agreeing_histories(a_above, b_above, as_of, case_name)
+    histories_are_tidy(a_above, case_name)
+    histories_are_tidy(b_above, case_name)
+    if history_in(a_above, case_name) is some(x)
+        and history_in(b_above, case_name) is some(y)
+        and last is :entry(entry)
+        and entry.case_name == case_name
+        and entry.body is :order(written) {
+      dockets.a_shared_order_keeps_agreement(x.listing, x.orders, y.orders, as_of, written)
+    }
+  }
+}
+
+proof fn histories_are_tidy(lines: [Line], case_name: Text) {
+  claim if history_in(lines, case_name) is some(history) {
+    history.orders.size <= lines.size and dockets.have_distinct_names(history.orders)
+  }
+
+  if lines.size > 0 { histories_are_tidy(lines[..lines.size - 1], case_name) }
+}

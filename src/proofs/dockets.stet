@@ -33,3 +33,45 @@ proof fn others_stay_from(before: [Order], after: [Order], as_of: Date, start: S
 
   if start < before.size { others_stay_from(before, after, as_of, start + 1) }
 }
+
+pub spec fn have_distinct_names(orders: [Order]) -> Bool {
+  every i, first in orders {
+    every j, second in orders { i == j or first.name != second.name }
+  }
+}
+
+pub proof fn a_later_order_keeps_agreement(a: [Order], b: [Order], as_of: Date, later: Order) {
+  require hearings.agree(a, b, as_of), later.entered > as_of
+  claim hearings.agree(a + [later], b, as_of)
+  claim hearings.agree(a, b + [later], as_of)
+
+  prove every i in 0..=a.size {
+    every j in 0..=b.size {
+      hearings.are_twins(a + [later], b, as_of, i, j) == hearings.are_twins(a, b, as_of, i, j)
+        and hearings.are_twins(a, b + [later], as_of, i, j) == hearings.are_twins(a, b, as_of, i, j)
+    }
+  }
+}
+
+pub proof fn a_shared_order_keeps_agreement(
+  listing: Listing,
+  a: [Order],
+  b: [Order],
+  as_of: Date,
+  written: WrittenOrder,
+) {
+  require hearings.agree(a, b, as_of), have_distinct_names(a), have_distinct_names(b)
+  require written.entered <= as_of, fits(listing, a, written), fits(listing, b, written)
+  require a.size <= 1 << 56, b.size <= 1 << 56
+
+  spec (x, y) = (recorded(a, written), recorded(b, written))
+  claim hearings.agree(a + [x], b + [y], as_of)
+
+  prove hearings.say_the_same(a, b, as_of, x, y)
+  prove every i in 0..=a.size {
+    every j in 0..=b.size {
+      hearings.are_twins(a + [x], b + [y], as_of, i, j)
+        == (hearings.are_twins(a, b, as_of, i, j) or (i == a.size and j == b.size))
+    }
+  }
+}
