@@ -1,5 +1,5 @@
 // Lays out the calendar as it was known on a date.
-part proofs/tables
+part proofs/tables, proofs/later_entries
 
 import time { Date }
 import unicode
@@ -39,15 +39,20 @@ spec fn is_known_hearing(calendar: Calendar, as_of: Date, hearing: Hearing) -> B
 }
 
 spec fn has_right_setting(hearing: Hearing, as_of: Date) -> Bool {
-  (listing, orders) = (hearing.docket.listing, hearing.docket.orders)
-  hearings.is_right_date(listing, orders, as_of, hearing.setting.date)
-    and hearings.is_right_room(listing, orders, as_of, hearing.setting.room)
-    and hearings.is_right_judge(listing, orders, as_of, hearing.setting.judge)
+  hearings.is_right(hearing.docket.listing, hearing.docket.orders, as_of, hearing.setting)
 }
 
 spec fn comes_before(a: Hearing, b: Hearing) -> Bool {
   a.setting.date.value < b.setting.date.value
     or (a.setting.date.value == b.setting.date.value and a.case_name < b.case_name)
+}
+
+spec fn are_in_order(known: [Hearing]) -> Bool {
+  every i, first in known {
+    every j in i + 1..known.size {
+      first.case_name != known[j].case_name and comes_before(first, known[j])
+    }
+  }
 }
 
 // Sorted by the hearing's date, and then by the case's name.
@@ -63,11 +68,7 @@ fn known_hearings(calendar: Calendar, as_of: Date) -> List<Hearing> {
   }
 
   // They're in order, and no case is there twice.
-  claim every i, first in result {
-    every j in i + 1..result.size {
-      first.case_name != result[j].case_name and comes_before(first, result[j])
-    }
-  }
+  claim are_in_order(result)
 
   var known = List<Hearing>()
   for case_name, docket in calendar.dockets {
