@@ -20,13 +20,39 @@ data Options {
 Options is cli.Cli { file as "FILE", as_of as "--as-of DATE" }
 
 fn main() -> u8 {
+  // All of the file is used, on the day that was asked for.
+  claim before print_calendar(file, day) {
+    (any io.Reader.read_all returned contents { file == contents })
+      and any cli.read<Options> returned options { day == options.as_of }
+  }
+
+  claim every print_calendar returned exit_code { result == exit_code }
+  claim never uses Stdout except [cli.read, cli.report, print_calendar]
+
   options = cli.read<Options>("hearings") catch e { return cli.report(e) }
   file = io.reader_or_stdin(options.file.path()).read_all() catch e {
     return io.report(exit_unreadable, "hearings: {e}")
   }
 
+  print_calendar(file, options.as_of)
+}
+
+// Returns the exit code.
+fn print_calendar(file: [u8], as_of: Date) -> u8 {
+  // A refused file gets an error for each mistake, and no calendar.
+  claim if calendars.parse(file) fails rejected {
+    result == 1 and io.printed() == "" and Log.line.calls.size == rejected.mistakes.size
+  }
+
+  // Any other gets its whole calendar, unless the output is lost.
+  claim if calendars.parse(file) returns calendar {
+    result == 3 or (result == 0 and io.printed() == report.render(calendar, as_of).bytes)
+  }
+
   calendar = calendars.parse(file) catch rejected {
-    for mistake in rejected.mistakes {
+    for at, mistake in rejected.mistakes {
+      invariant Log.line.calls.size == at
+
       message = printf.replace_control_chars(mistake.message)
       Log.line("hearings: line {mistake.line_number}: {system.unquoted_line(message)}")
     }
@@ -34,7 +60,7 @@ fn main() -> u8 {
     return exit_bad_entries
   }
 
-  io.with_stdout(add => add(report.render(calendar, options.as_of))) catch e {
+  io.with_stdout(add => add(report.render(calendar, as_of))) catch e {
     return io.report(exit_output_lost, "hearings: the output is incomplete: {e}")
   }
 
