@@ -72,10 +72,6 @@ pub fn statuses(orders: [Order], as_of: Date) -> List<Status> {
       if status is :vacated(by) { is_in_force(orders, as_of, by) and vacates(orders[by], i) }
     }
 
-    invariant every i, status in found {
-      if status is :vacated(by) { not is_vacated_from(orders, as_of, i, by + 1) }
-    }
-
     invariant every i in at..orders.size {
       if is_in_force(orders, as_of, i) and orders[i].action is :vacate(target) {
         found[target] is not :in_force

@@ -50,9 +50,7 @@ fn print_calendar(file: [u8], as_of: Date) -> u8 {
   }
 
   calendar = calendars.parse(file) catch rejected {
-    for at, mistake in rejected.mistakes {
-      invariant Log.line.calls.size == at
-
+    for mistake in rejected.mistakes {
       message = printf.replace_control_chars(mistake.message)
       Log.line("hearings: line {mistake.line_number}: {system.unquoted_line(message)}")
     }

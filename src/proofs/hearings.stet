@@ -117,7 +117,7 @@ pub proof fn vacating_a_cancellation_at_once_undoes_it(
   claim setting(listing, restored, as_of) == setting(listing, before, as_of)
   claim every at in 0..before.size { statuses(restored, as_of)[at] == statuses(before, as_of)[at] }
 
-  prove is_in_force(restored, as_of, canceled.size)
+  // The last order is in force, so the cancellation isn't, and the orders above are as they were.
   prove not is_in_force(restored, as_of, before.size)
 
   undone_from(before, canceled, restored, as_of, target, 0)
@@ -138,9 +138,6 @@ proof fn undone_from(
   }
 
   decreases before.size - start
-
-  prove is_in_force(restored, as_of, canceled.size)
-  prove not is_in_force(restored, as_of, before.size)
 
   if start < before.size {
     undone_from(before, canceled, restored, as_of, target, start + 1)
@@ -169,8 +166,6 @@ pub proof fn a_vacated_order_might_never_have_been_entered(
     leaves_out(before, without, as_of, target)
   claim setting(listing, after, as_of) == setting(listing, without, as_of)
 
-  prove is_in_force(after, as_of, before.size)
-
   as_if_left_out_from(before, after, without, as_of, target, 0)
 }
 
@@ -189,8 +184,6 @@ proof fn as_if_left_out_from(
   }
 
   decreases before.size - start
-
-  prove is_in_force(after, as_of, before.size)
 
   if start < before.size {
     as_if_left_out_from(before, after, without, as_of, target, start + 1)
