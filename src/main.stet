@@ -38,7 +38,7 @@ fn main() -> u8 {
 }
 
 // Returns the exit code.
-fn print_calendar(file: [u8], as_of: Date) -> u8 {
+fn print_calendar(take file: List<u8>, as_of: Date) -> u8 {
   // A refused file gets an error for each mistake, and no calendar.
   claim if calendars.parse(file) fails rejected {
     result == 1 and io.printed() == "" and Log.line.calls.size == rejected.mistakes.size
@@ -49,7 +49,9 @@ fn print_calendar(file: [u8], as_of: Date) -> u8 {
     result == 3 or (result == 0 and io.printed() == report.render(calendar, as_of).bytes)
   }
 
-  calendar = calendars.parse(file) catch rejected {
+  // A local is freed after its last use, so the file is gone before the tables are built.
+  contents = take file
+  calendar = calendars.parse(contents) catch rejected {
     for mistake in rejected.mistakes {
       message = printf.replace_control_chars(mistake.message)
       Log.line("hearings: line {mistake.line_number}: {system.unquoted_line(message)}")
