@@ -12,10 +12,12 @@ data Hearing { case_name: Str, setting: Setting, docket: read Docket }
 pub fn render(calendar: Calendar, as_of: Date) -> Text {
   // The page holds the rows of all the known hearings and their orders, and nothing else.
   spec shown = known_hearings(calendar, as_of)
-  claim if not shown.is_empty() {
-    hearings_part = unicode.format_table(hearing_rows(shown), [])
+  spec heading = "Hearing calendar as known on ".bytes + time.date_text(as_of) + "\n\n"
+  claim if shown.is_empty() {
+    result == heading + "No hearings were listed.\n"
+  } else {
+    start = heading + unicode.format_table(hearing_rows(shown), [])
     orders_part = unicode.format_table(order_rows(shown, as_of), [])
-    start = "Hearing calendar as known on ".bytes + time.date_text(as_of) + "\n\n" + hearings_part
     if all_order_cells(shown, as_of).is_empty() {
       result == start
     } else {
