@@ -1,5 +1,5 @@
 #!/bin/sh
-# Runs the built program, $PROGRAM, on a calendar with many cases and on one with a long docket.
+# Runs the built program, $PROGRAM, on calendars with many cases, a long docket or many mistakes.
 set -eu
 
 awk 'BEGIN {
@@ -21,3 +21,21 @@ awk 'BEGIN {
 }' > chain
 "$PROGRAM" chain --as-of 2027-01-03 > out
 grep -q '^2027-04-01  C ' out
+
+# Every other line is bad. Each of those is reported, in order, and nothing is printed.
+awk 'BEGIN {
+  for (i = 0; i < 50000; i++) {
+    print "2027-01-01 | C" i " | listing | 2027-03-01 | 4 | Ames"
+    print "2027-01-02 | C" i " | V | vacate | A"
+  }
+}' > bad
+awk 'BEGIN {
+  for (i = 2; i <= 100000; i += 2) {
+    print "hearings: line " i ": this case has no valid order \"A\" above this line"
+  }
+}' > expected
+code=0
+"$PROGRAM" bad --as-of 2027-01-04 > out 2> err || code=$?
+[ "$code" = 1 ]
+[ ! -s out ]
+cmp err expected
