@@ -76,19 +76,47 @@ The file is UTF-8 text, with one entry on each line:
 
 ## What's proved, and what's tested
 
-Proved, for any case's listing and orders:
+Proved, for any file and any chosen day:
 
-- The date, room and judge follow the four rules above, and each is credited to the listing or the
-  order that gave it. No hearing is set earlier than its listing, or than an adjournment in force.
-- Appending or rewriting orders that are dated after the chosen day doesn't change the setting.
-- Vacating an adjournment takes that order alone out of force, and leaves the room and the judge.
-- Vacating an adjournment's only cancellation puts the adjournment back in force.
-- Once its line is parsed and its case is found, an order is accepted exactly when it meets the
-  file's rules on new names, dates and references, and it's recorded as written.
+- **Lines.** A line is malformed exactly when it breaks the grammar above, and is skipped only if
+  it's blank or a comment. Any other is read as it's written. Reading a file never panics.
+- **Mistakes.** A file is refused exactly when a line is malformed, or breaks a rule on listings,
+  names, dates or references. Exactly those lines' numbers are collected, each once and in order.
+  The command then writes one error for each, prints no calendar and exits with 1.
+- **Cases.** An entry changes its own case alone, and one that's refused, such as a second listing,
+  changes nothing. In an accepted file, each case has just the entries that name it.
+- **Settings.** The date, room and judge follow the four rules above, and each is credited to the
+  listing or the order that gave it.
+- **Later entries.** Two accepted files print the same bytes if they have the same entries up to the
+  chosen day, in the same sequence. Later listings and orders may stand anywhere in either. A later
+  entry that's bad still stops the calendar.
+- **Vacating.** Vacating an order of any kind gives the setting that the case would have if that
+  order had never been entered. For an adjournment, no other order goes into or out of force, and
+  the room and the judge stay.
+- **Vacating a cancellation.** Done at once, it gives back the very setting from before, and each
+  earlier order's status. Done later, it still brings back an adjournment that has no other
+  cancellation.
+- **Adjourning.** An accepted adjournment moves the hearing later, to the date that was written, on
+  the day that it's entered. It makes the hearing earlier on no day's calendar. No hearing is set
+  earlier than its listing.
+- **Tables.** Each case that was listed by the chosen day has one row, in order of date and name,
+  with its own setting and sources. Each of its orders entered by then has one row, with its action
+  and status. The command prints those tables whole and exits with 0, or else exits with 3.
 
-Only tested: parsing lines, finding each order's case, reporting mistakes by line number, leaving
-out cases that were listed later, and the printed tables. The tables are compared with a slow,
-separate model on generated files.
+The proofs take Stet's libraries as given for reading the command line and the file, for dates and
+trimming spaces, and for turning rows into aligned text. They say nothing of a run that exhausts
+memory or is killed, as by a closed pipe. Apart from reading the file and working out a setting,
+they don't rule out a panic.
+
+Only tested:
+
+- The text of each error, including that it shows the line number that was collected.
+- The alignment of the columns, and that no name can disturb a terminal from a table or an error.
+- Exit codes 2 and 141, and that 3 means that the output was lost.
+- That deleting all the entries after some day leaves a valid file valid.
+
+Two slow, separate models also check the program. One judges which lines of generated and damaged
+files are bad, and the other writes out the tables of generated files.
 
 The whole file is held in memory. One with a million entries takes about a second and 550 MB. Each
 adjournment is checked against all of its own case's orders, so 30,000 adjournments of a single case
