@@ -34,4 +34,5 @@
 - An ASCII control character other than a tab makes a line malformed, even in a comment. A
   byte-order mark, CR LF line endings and a last line with no ending are accepted.
 - A tab or another character in a name that could disturb a terminal is printed as U+FFFD, in the
-  tables and in errors. The tables leave out the invisible direction marks U+200E, U+200F and U+061C.
+  tables and in errors. The tables leave out the invisible direction marks U+200E, U+200F
+  and U+061C.

@@ -34,7 +34,9 @@ if [ -c /dev/full ]; then
 fi
 
 # A reader that leaves early, from a calendar that's too long for a pipe to hold.
-awk 'BEGIN { for (i = 0; i < 50000; i++) print "2027-01-04|" i "|listing|2027-02-10|4|Ames" }' > long
+awk 'BEGIN {
+  for (i = 0; i < 50000; i++) print "2027-01-04 | " i " | listing | 2027-02-10 | 4 | Ames"
+}' > long
 { "$PROGRAM" long --as-of 2027-01-08 2> err && echo 0 > code || echo $? > code; } | head -n 1 > out
 [ "$(cat code)" = 141 ]
 [ ! -s err ]
