@@ -98,6 +98,16 @@ test "bad entries stop the calendar, even if they're dated after the chosen day"
   })
 }
 
+test "an order that an editor shows below a comment isn't skipped with it" with scenarios {
+  input = "{sample}\n# Bell is away\u{2028}2027-01-21 | CR-7 | O-6 | adjourn | 2027-04-01\n"
+  stderr =
+    "hearings: line 8: the comment has a Unicode line break in it, which could hide an entry\n"
+  with_tool(() => {
+    expect run_command("- --as-of 2027-01-21", input: input)
+      == CommandResult { exit_code: 1, stderr }
+  })
+}
+
 // A tab, the C1 controls NEL and CSI, a line separator, and a direction override and isolate.
 const disturbing: List<Char> = ['\t', '\u{85}', '\u{9b}', '\u{2028}', '\u{202e}', '\u{2066}']
 
