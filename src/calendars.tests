@@ -160,3 +160,14 @@ test "a file with a changed or an added byte is judged as the model judges it" {
     expect_models_verdict(concat([file[..at], [byte], file[at..]]))
   }
 }
+
+test "whichever line break ends one of a file's lines, no entry is lost without an error" {
+  line_break = each("\n", "\u{b}", "\u{c}", "\r", "\r\n", "\u{85}", "\u{2028}", "\u{2029}")
+  lines = each_kind_of_line.lines()
+  for at in 1..lines.size {
+    file = lines[..at].join("\n") + line_break + lines[at..].join("\n")
+    expect_models_verdict(file)
+    calendar = parse(file) catch _ { continue }
+    expect fields_in(calendar) == fields_in(parse(each_kind_of_line))
+  }
+}

@@ -36,6 +36,11 @@ spec fn has_control_character(line: [u8]) -> Bool {
   any byte in line { byte is 0..=8 | 10..=31 | 127 }
 }
 
+// Whether an editor may show this as several lines. These are all of Unicode's line breaks.
+spec fn has_line_break(text: Str) -> Bool {
+  any char in text.chars { char is '\n'..='\r' | '\u{85}' | '\u{2028}' | '\u{2029}' }
+}
+
 spec fn is_date(field: Str) -> Bool { time.parsed_date(field) is not none }
 
 // Whether a line's fields have one of the five forms in README.md.
@@ -77,11 +82,12 @@ pub fn parse(line: [u8]) -> Entry? {
   claim terminates
 
   // A line is refused exactly when it's malformed, and skipped only if it's blank or a comment.
+  // No line that an editor shows below a comment is skipped with it.
   claim if line.utf8() is some(whole) and not has_control_character(line) {
     text = unicode.trim(whole)
     fields = text.split('|').map(field => unicode.trim(field))
     if text.is_empty() or text[0] == '#' {
-      succeeds and result is none
+      if has_line_break(text) { fails } else { succeeds and result is none }
     } else if are_well_formed(fields) {
       succeeds and result is some(entry) and spell(fields, entry)
     } else {

@@ -15,7 +15,9 @@ pub fn judge(file: [u8]) -> Verdict {
     if line.char_list().any(char => Int(char) is 0..=8 | 10..=31 | 127) {
       verdict.bad_lines.push(at + 1)
     } else if text == "" or text[0] == '#' {
-      continue
+      if text.char_list().any(char => Int(char) is 0x85 | 0x2028 | 0x2029) {
+        verdict.bad_lines.push(at + 1)
+      }
     } else if is_well_formed(fields) and may_follow(verdict.accepted, fields) {
       verdict.accepted.push(fields)
     } else {
