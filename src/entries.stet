@@ -15,6 +15,7 @@ pub type WrittenAction = adjourn(Date) | room(Text) | judge(Text) | vacate(Text)
 pub type Malformed =
   | not_utf8
   | control_character
+  | line_break_in_comment
   | wrong_shape
   | empty_field(number: Int)
   | bad_date(Text)
@@ -24,6 +25,8 @@ pub fn Malformed.message(self) -> Text {
   match self {
     :not_utf8 => "the line isn't UTF-8 text"
     :control_character => "the line has a control character in it"
+    :line_break_in_comment =>
+      "the comment has a Unicode line break in it, which could hide an entry"
     :wrong_shape => "expected \"ENTERED | CASE | listing | DATE | ROOM | JUDGE\""
       + " or \"ENTERED | CASE | ORDER | ACTION | VALUE\""
     :empty_field(number) => "field {number} is empty"
@@ -98,7 +101,11 @@ pub fn parse(line: [u8]) -> Entry? {
   }
 
   text = unicode.trim(decode(line))
-  if text.is_empty() or text.starts_with("#") { return none }
+  if text.is_empty() { return none }
+  if text.starts_with("#") {
+    if text.chars.any(is_line_break) { fail Malformed.line_break_in_comment }
+    return none
+  }
 
   match split_fields(text) {
     [entered, case_name, "listing", date, room, judge] => {
@@ -126,6 +133,9 @@ fn decode(line: [u8]) -> Str {
 
   line.utf8() else fail Malformed.not_utf8
 }
+
+// These are what some editors take for the end of a line.
+fn is_line_break(char: Char) -> Bool { char is '\n'..='\r' | '\u{85}' | '\u{2028}' | '\u{2029}' }
 
 fn split_fields(text: Str) -> List<Str> {
   fields = text.split('|').map(field => unicode.trim(field))

@@ -18,7 +18,7 @@ test "each kind of order, however it's spaced" {
 }
 
 test "blank lines and comments hold no entry" {
-  expect parse(each("", " \t", "# a | b", "  #")) is none
+  expect parse(each("", " \t", "# a | b", "  #", "# a\u{2028}")) is none
 }
 
 test "a line with too few or too many fields is malformed" {
