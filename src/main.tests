@@ -108,6 +108,21 @@ test "an order that an editor shows below a comment isn't skipped with it" with 
   })
 }
 
+test "invisible characters can't blank a room, or pass an order off as the listing" with scenarios {
+  input = """
+    2027-01-04 | A | listing | 2027-03-01 | 4 | Ames
+    2027-01-05 | A | O-1 | room | \u{200b}
+    2027-01-05 | A | listing\u{200e} | adjourn | 2027-04-01
+    """
+  with_tool(() => {
+    refused = run_command("- --as-of 2027-01-05", input: input)
+    expect refused.exit_code == 1 and refused.stdout == ""
+    expect refused.stderr.starts_with(
+      "hearings: line 2: field 5 is empty\nhearings: line 3: expected "
+    )
+  })
+}
+
 // A tab, the C1 controls NEL and CSI, a line separator, and a direction override and isolate.
 const disturbing: List<Char> = ['\t', '\u{85}', '\u{9b}', '\u{2028}', '\u{202e}', '\u{2066}']
 
