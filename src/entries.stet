@@ -44,14 +44,19 @@ spec fn has_line_break(text: Str) -> Bool {
   any char in text.chars { char is '\n'..='\r' | '\u{85}' | '\u{2028}' | '\u{2029}' }
 }
 
+// The characters of a field that a reader can see.
+spec fn seen(field: Str) -> [Char] {
+  field.char_list().filter(char => not char.is_space() and not unicode.is_default_ignorable(char))
+}
+
 spec fn is_date(field: Str) -> Bool { time.parsed_date(field) is not none }
 
 // Whether a line's fields have one of the five forms in README.md.
 spec fn are_well_formed(fields: [Str]) -> Bool {
   if fields.size < 5 or not is_date(fields[0]) { return false }
-  if any field in fields { field.is_empty() } { return false }
+  if any field in fields { seen(field).is_empty() } { return false }
   if fields[2] == "listing" { return fields.size == 6 and is_date(fields[3]) }
-  fields.size == 5 and match fields[3] {
+  fields.size == 5 and seen(fields[2]) != "listing".char_list() and match fields[3] {
     "adjourn" => is_date(fields[4])
     "room" | "judge" | "vacate" => true
     else => false

@@ -49,3 +49,47 @@ test "other malformed lines" {
   expect parse("# note\r2027-01-05 | C | O-2 | room | 7") fails :control_character
   expect parse([0xff]) fails :not_utf8
 }
+
+// Each character that Unicode says is invisible or a space.
+fn unseen_chars() -> List<Char> {
+  var chars = List<Char>()
+  for property in ["Default_Ignorable_Code_Point", "White_Space"] {
+    ranges = unicode.property_ranges(property) else panic("Unicode has this property")
+    for range in ranges.chunks(2) {
+      for code in range[0]..=range[1] {
+        chars.push(Char.of(u32(code)) else panic("none of these is a surrogate"))
+      }
+    }
+  }
+
+  chars
+}
+
+test "no field may look empty" {
+  fields = each(
+    "2027-01-05|C|listing|2027-03-01|4|Ames",
+    "2027-01-05|C|O-2|room|7",
+    "2027-01-05|C|O-2|judge|Bell",
+    "2027-01-05|C|O-2|vacate|O-1",
+  )
+    .split('|')
+    .map(field => "{field}")
+  var changed = copy fields
+  at = each(0..fields.size)
+  for char in unseen_chars() {
+    changed[at] = "{char} {char}"
+    expect parse(changed.join("|")) fails
+  }
+}
+
+test "no order's name may look like the word that credits the listing" {
+  at = each(0, 4, 7)
+  for char in unseen_chars() {
+    expect parse("2027-01-05 | C | {"listing"[..at]}{char}{"listing"[at..]} | room | 7") fails
+  }
+}
+
+test "a name keeps the invisible characters that its script needs" {
+  name = each("علی\u{200c}زاده", "葛\u{e0100}", "\u{200f}כהן")
+  expect parse("2027-01-05 | C | O-2 | judge | {name}") == order(:judge(name))
+}

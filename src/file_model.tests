@@ -1,5 +1,6 @@
 // A slow model of README.md's rules for a file. It calls none of the program's code, and doesn't
 // use the libraries for dates and trimming that the program does. Dates are compared as text.
+import unicode
 
 // An entry's fields: ENTERED, CASE, "listing" or ORDER, and the rest.
 pub type Fields = List<Text>
@@ -60,10 +61,17 @@ fn is_date(text: Str) -> Bool {
   1 <= m <= 12 and 1 <= d <= [31, february, 31, 30, 31, 30, 31, 31, 30, 31, 30, 31][m - 1]
 }
 
+fn as_seen(text: Str) -> Text {
+  chars =
+    text.char_list().filter(char => not (char.is_space() or unicode.is_default_ignorable(char)))
+  chars.map(char => "{char}").join("")
+}
+
 fn is_well_formed(fields: Fields) -> Bool {
-  if fields.size < 5 or fields.has("") or not is_date(fields[0]) { return false }
+  seen = fields.map(field => as_seen(field))
+  if fields.size < 5 or seen.has("") or not is_date(fields[0]) { return false }
   if fields[2] == "listing" { return fields.size == 6 and is_date(fields[3]) }
-  fields.size == 5 and match fields[3] {
+  fields.size == 5 and seen[2] != "listing" and match fields[3] {
     "adjourn" => is_date(fields[4])
     "room" | "judge" | "vacate" => true
     else => false
