@@ -57,10 +57,11 @@ The file is UTF-8 text, with one entry on each line:
 
 - ENTERED is the day that the entry was made. Dates are written YYYY-MM-DD.
 - The other words in capitals are names: any text without a `|`, compared exactly. Spaces around a
-  field are ignored, and no field may be empty.
+  field are ignored. No field may be empty, or hold only invisible characters.
 - Blank lines and lines that begin with `#` are skipped. A `#` anywhere else is ordinary text.
 - A case is listed once. Its listing may be anywhere above its orders, and not dated after them.
-- An order's name must be new to its case, and can't be `listing`.
+- An order's name must be new to its case, and can't be `listing`, even with spaces or invisible
+  characters added.
 - An adjournment must be to a later date than the hearing had on the day that it was entered, going
   by the lines above it.
 - `vacate` names an order of the same case that's above it and isn't dated after it. That order may

@@ -117,7 +117,7 @@ pub fn parse(line: [u8]) -> Entry? {
       listing = Listing { entered: parse_date(entered), date: parse_date(date), room, judge }
       Entry { case_name, body: :listing(listing) }
     }
-    [entered, case_name, name, action, value] if name != "listing" => {
+    [entered, case_name, name, action, value] if not looks_like_listing(name) => {
       order = WrittenOrder {
         name,
         entered: parse_date(entered),
@@ -144,8 +144,28 @@ fn is_line_break(char: Char) -> Bool { char is '\n'..='\r' | '\u{85}' | '\u{2028
 
 fn split_fields(text: Str) -> List<Str> {
   fields = text.split('|').map(field => unicode.trim(field))
-  if fields.find_where(field => field.is_empty()) is some(at) { fail Malformed.empty_field(at + 1) }
+  if fields.find_where(field => looks_empty(field)) is some(at) {
+    fail Malformed.empty_field(at + 1)
+  }
+
   fields
+}
+
+fn is_visible(char: Char) -> Bool {
+  not char.is_space() and not unicode.is_default_ignorable(char)
+}
+
+fn looks_empty(field: Str) -> Bool {
+  claim result == seen(field).is_empty()
+
+  not field.chars.any(is_visible)
+}
+
+// The tables credit the listing by this word, so an order mustn't be mistaken for it.
+fn looks_like_listing(name: Str) -> Bool {
+  claim result == (seen(name) == "listing".char_list())
+
+  name.char_list().filter(is_visible) == "listing".char_list()
 }
 
 fn parse_action(action: Str, value: Str) -> WrittenAction {
