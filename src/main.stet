@@ -20,11 +20,23 @@ data Options {
 Options is cli.Cli { file as "FILE", as_of as "--as-of DATE" }
 
 fn main() -> u8 {
+  // The file that's read is the one that was named.
+  claim before io.reader_or_stdin(path) {
+    any cli.read<Options> returned options { identical(path, options.file.path()) }
+  }
+
   // All of the file is used, on the day that was asked for.
   claim before print_calendar(file, day) {
     (any io.Reader.read_all returned contents { file == contents })
       and any cli.read<Options> returned options { day == options.as_of }
   }
+
+  // Only a bad command line or a failed read keeps it from being used.
+  claim print_calendar.calls.size == 1
+    or (print_calendar never called and cli.read<Options> failed _)
+    or (print_calendar never called
+      and result == 2
+      and (io.reader_or_stdin failed _ or io.Reader.read_all failed _))
 
   claim every print_calendar returned exit_code { result == exit_code }
   claim never uses Stdout except [cli.read, cli.report, print_calendar]
@@ -46,7 +58,8 @@ fn print_calendar(take file: List<u8>, as_of: Date) -> u8 {
 
   // Any other gets its whole calendar, unless the output is lost.
   claim if calendars.parse(file) returns calendar {
-    result == 3 or (result == 0 and io.printed() == report.render(calendar, as_of).bytes)
+    (result == 0 and io.printed() == report.render(calendar, as_of).bytes)
+      or (result == 3 and io.with_stdout failed _)
   }
 
   // A local is freed after its last use, so the file is gone before the tables are built.
