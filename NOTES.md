@@ -31,10 +31,7 @@
 - If two adjournments in force give the same date, the higher in the file is credited.
 - A bad line is left out while the rest is checked, so lines that rely on it are reported too. It
   has to be corrected where it stands, since no appended order can mend it.
-- An ASCII control character other than a tab makes a line malformed, even in a comment. A
-  byte-order mark, CR LF line endings and a last line with no ending are accepted.
-- A comment is malformed if it has U+0085, U+2028 or U+2029 before its end, since some editors show
-  what follows those as a line of its own.
+- A byte-order mark, CR LF line endings and a last line with no ending are accepted.
 - A tab or another character in a name that could disturb a terminal is printed as U+FFFD, in the
   tables and in errors. The tables leave out the invisible direction marks U+200E, U+200F
   and U+061C.

@@ -42,7 +42,8 @@ Give `-` as the file to read standard input.
 | 0 | The calendar was printed. |
 | 1 | The file has bad entries. Each is reported with its line number, and no calendar is printed. |
 | 2 | The command line is wrong, or the file can't be read. |
-| 3 | The output couldn't be written. |
+| 3 | The calendar couldn't be written. |
+| 101 | The help couldn't be written, or the program met a bug of its own. |
 | 141 | The output's reader went away, as `head` does. No error is printed. |
 
 ## The file
@@ -59,6 +60,8 @@ The file is UTF-8 text, with one entry on each line:
 - The other words in capitals are names: any text without a `|`, compared exactly. Spaces around a
   field are ignored. No field may be empty, or hold only invisible characters.
 - Blank lines and lines that begin with `#` are skipped. A `#` anywhere else is ordinary text.
+- No line may hold an ASCII control character other than a tab. A comment can't go on after U+0085,
+  U+2028 or U+2029, since some editors show what follows those as a line of its own.
 - A case is listed once. Its listing may be anywhere above its orders, and not dated after them.
 - An order's name must be new to its case, and can't be `listing`, even with spaces or invisible
   characters added.
@@ -97,28 +100,32 @@ Proved, for any file and any chosen day:
 - **Vacating a cancellation.** Done at once, it gives back the very setting from before, and each
   earlier order's status. Done later, it still brings back an adjournment that has no other
   cancellation.
-- **Adjourning.** An accepted adjournment moves the hearing later, to the date that was written, on
-  the day that it's entered. It makes the hearing earlier on no day's calendar. No hearing is set
-  earlier than its listing.
+- **Adjourning.** Appending an accepted adjournment moves the hearing later, to the date that was
+  written, on the day that it's entered. A line appended afterward can change that, even for that
+  day. An adjournment makes the hearing earlier on no day's calendar, and no hearing is set earlier
+  than its listing.
 - **Tables.** Each case that was listed by the chosen day has one row, in order of date and name,
   with its own setting and sources. Each of its orders entered by then has one row, with its action
-  and status. The command prints those tables whole and exits with 0, or else exits with 3.
+  and status.
+- **The command.** It opens the file that was named. Unless reading fails or the file is refused, it
+  prints those tables whole and exits with 0, or else the write failed and it exits with 3.
 
-The proofs take Stet's libraries as given for reading the command line and the file, for dates and
-trimming spaces, and for turning rows into aligned text. They say nothing of a run that exhausts
-memory or is killed, as by a closed pipe. Apart from reading the file and working out a setting,
-they don't rule out a panic.
+The proofs take Stet's libraries as given for reading the command line and the file, for dates,
+spaces and invisible characters, and for turning rows into aligned text. They say nothing of a run
+that exhausts memory or is killed, as by a closed pipe. Apart from reading the file and working out
+a setting, they don't rule out a panic.
 
 Only tested:
 
 - The text of each error, including that it shows the line number that was collected.
 - The alignment of the columns, and that no name can disturb a terminal from a table or an error.
-- Exit codes 2 and 141, and that 3 means that the output was lost.
+- Exit code 141, and 2 for a wrong command line.
 - That deleting all the entries after some day leaves a valid file valid.
 
 Two slow, separate models also check the program. One judges which lines of generated and damaged
 files are bad, and the other writes out the tables of generated files.
 
-The whole file is held in memory. One with a million entries takes about a second and 550 MB. Each
-adjournment is checked against all of its own case's orders, so 30,000 adjournments of a single case
-take about four seconds.
+The whole file is held in memory. One with a million entries takes about a second and 550 to 850 MB.
+Each adjournment is checked against all of its own case's orders, so 1,000 adjournments of a single
+case take 0.01 seconds, 30,000 about three, and 60,000 about fifteen. Every row is padded to the
+longest name in its column, so one name of 5,000 letters among 100,000 cases takes 1 GB.
