@@ -4,13 +4,23 @@
 - **Which date holds when two adjournments are in force?** Say that one to March 1 is vacated,
   another to February 20 follows, and then the first is brought back. The program shows March 1,
   because an adjournment only ever moves a hearing later. The other reading is that the more recent
-  order wins.
+  order wins. The same goes for a backdated adjournment to a later date than a newer one gives.
 - **Does a bad entry that's dated after the chosen date stop the calendar?** It does here: the whole
   file is checked, whatever date is chosen.
 - **Is a listing known from the start?** Here it has an entry date, as an order does, so that
   listing a new case doesn't change the calendars of earlier days.
 - **May an order be dated before the line above it?** Here it may, and it counts from its own date.
   So a backdated order changes what is printed for the days since then.
+- **Should a last line with no ending be refused?** It's accepted, since some editors save files
+  that way. But a file that's cut short in `vacate | O-12` then vacates O-1 with no error, and an
+  order that a script appends to an unended comment becomes part of the comment.
+- **Are names that look alike the same name?** Here they're compared exactly. So a case can be
+  listed twice, on two dates, if one listing has an invisible character in its name or spells ñ as
+  n and a combining tilde. The same goes for two orders. The other way is to compare names as they
+  look, and refuse the second.
+- **Should an unlikely date be refused?** Here it isn't. A hearing may be listed for, or adjourned
+  to, a day before the entry was made. An order that's entered as 2072 for 2027 is accepted, and
+  appears on no calendar until then.
 
 ## Rules that must always hold
 1. Nothing entered after the chosen date influences the calendar shown.
