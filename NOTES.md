@@ -1,26 +1,12 @@
 # Notes
 
 ## Open questions about the spec
-- **Which date holds when two adjournments are in force?** Say that one to March 1 is vacated,
-  another to February 20 follows, and then the first is brought back. The program shows March 1,
-  because an adjournment only ever moves a hearing later. The other reading is that the more recent
-  order wins. The same goes for a backdated adjournment to a later date than a newer one gives.
-- **Does a bad entry that's dated after the chosen date stop the calendar?** It does here: the whole
-  file is checked, whatever date is chosen.
-- **Is a listing known from the start?** Here it has an entry date, as an order does, so that
-  listing a new case doesn't change the calendars of earlier days.
-- **May an order be dated before the line above it?** Here it may, and it counts from its own date.
-  So a backdated order changes what is printed for the days since then.
-- **Should a last line with no ending be refused?** It's accepted, since some editors save files
-  that way. But a file that's cut short in `vacate | O-12` then vacates O-1 with no error, and an
-  order that a script appends to an unended comment becomes part of the comment.
 - **Are names that look alike the same name?** Here they're compared exactly. So a case can be
   listed twice, on two dates, if one listing has an invisible character in its name or spells ñ as
   n and a combining tilde. The same goes for two orders. The other way is to compare names as they
   look, and refuse the second.
 - **Should an unlikely date be refused?** Here it isn't. A hearing may be listed for, or adjourned
-  to, a day before the entry was made. An order that's entered as 2072 for 2027 is accepted, and
-  appears on no calendar until then.
+  to, a day before the entry was made.
 
 ## Rules that must always hold
 1. Nothing entered after the chosen date influences the calendar shown.
@@ -38,10 +24,16 @@
 - A hearing stays on the calendar after its date has passed, and an order may be entered after it.
 - An order that's already vacated may be vacated again. It returns only when no cancellation of it
   is in force, and until then its status names the lowest of those in the file.
-- If two adjournments in force give the same date, the higher in the file is credited.
+- Of two adjournments in force, the later hearing date holds, even if the other order is newer. If
+  they give the same date, the higher in the file is credited.
+- A listing is known from its entry date, so a new case doesn't change earlier days' calendars.
+- A backdated order counts from its own date, so it changes what's printed for the days since then.
+- An entry date far in the future is accepted, since the answer mustn't depend on today's date.
+- A bad entry stops the calendar, whatever date is chosen.
 - A bad line is left out while the rest is checked, so lines that rely on it are reported too. It
   has to be corrected where it stands, since no appended order can mend it.
-- A byte-order mark, CR LF line endings and a last line with no ending are accepted.
+- A byte-order mark, CR LF line endings and a last line with no ending are accepted, since clerks'
+  editors save files that way.
 - A tab or another character in a name that could disturb a terminal is printed as U+FFFD, in the
   tables and in errors. The tables leave out the invisible direction marks U+200E, U+200F
   and U+061C.

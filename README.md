@@ -56,7 +56,9 @@ The file is UTF-8 text, with one entry on each line:
     ENTERED | CASE | ORDER | judge | JUDGE
     ENTERED | CASE | ORDER | vacate | EARLIER-ORDER
 
-- ENTERED is the day that the entry was made. Dates are written YYYY-MM-DD.
+- ENTERED is the day that the entry was made. Dates are written YYYY-MM-DD. The program never looks
+  at today's date, so it can't catch an entry that's dated far in the future. One that's entered as
+  2072 for 2027 is accepted, and is on no calendar before 2072.
 - The other words in capitals are names: any text without a `|`, compared exactly. Spaces around a
   field are ignored. No field may be empty, or hold only invisible characters.
 - Blank lines and lines that begin with `#` are skipped. A `#` anywhere else is ordinary text.
@@ -69,6 +71,9 @@ The file is UTF-8 text, with one entry on each line:
   by the lines above it.
 - `vacate` names an order of the same case that's above it and isn't dated after it. That order may
   be of any kind, including another `vacate`.
+
+The last line needs no ending, so **a script must end that line before it appends.** Otherwise the
+new entry joins it, and if it's a comment, the entry is lost with no error.
 
 ## How a setting is worked out
 
