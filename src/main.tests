@@ -123,6 +123,89 @@ test "invisible characters can't blank a room, or pass an order off as the listi
   })
 }
 
+fn print_on_january_20(input: Str) -> CommandResult {
+  run_command("- --as-of 2027-01-20", input: input)
+}
+
+fn refusing(error: Str) -> CommandResult {
+  CommandResult { exit_code: 1, stderr: "hearings: {error}\n" }
+}
+
+test "a case can't be listed again under another spelling" with scenarios {
+  pasted = """
+    2027-01-06 | CV-1\u{200e} | listing | 2027-02-10 | 4 | Ames
+    2027-01-07 | CV-1 | listing | 2027-02-17 | 2 | Bell
+    """
+  retyped = """
+    2027-01-06 | Pe\u{f1}a v. Roe | listing | 2027-02-10 | 4 | Ames
+    # the same case again
+    2027-01-07 | PEN\u{303}A V. ROE | listing | 2027-02-17 | 2 | Bell
+    """
+  with_tool(() => {
+    expect print_on_january_20(pasted) == refusing(`line 2: case "CV-1" is already listed`)
+    expect print_on_january_20(retyped)
+      == refusing("line 3: case \"PEN\u{303}A V. ROE\" is already listed")
+  })
+}
+
+test "an order's name can't be used again under another spelling" with scenarios {
+  input = """
+    2027-01-06 | CV-1 | listing | 2027-02-10 | 4 | Ames
+    2027-01-07 | CV-1 | O-1 \u{200b} | adjourn | 2027-03-01
+    2027-01-08 | CV-1 | o-1 | room | 2
+    2027-01-09 | CV-1 | O-2 | vacate | o-1
+    """
+  with_tool(() => {
+    expect print_on_january_20(input) == refusing(`line 3: this case already has an order "o-1"`)
+  })
+}
+
+test "any spelling finds a case or an order, and the tables show its own" with scenarios {
+  input = """
+    2027-01-06 | CV-1\u{200e} | listing | 2027-02-10 | 4 | Ames
+    2027-01-07 | cv-1 | O-1a | adjourn | 2027-03-01
+    2027-01-08 | CV-1 | o-2 | room | 7
+    2027-01-09 | C\u{200b}V-1 | O-3 | vacate | o-1A
+    """
+  with_tool(() => {
+    expect print_on_january_20(input) == printing("""
+      Hearing calendar as known on 2027-01-20
+
+      Date        Case  Room  Judge  Date from  Room from  Judge from
+      2027-02-10  CV-1  7     Ames   listing    o-2        listing
+
+      Case  Order  Entered     Action                 Status
+      CV-1  O-1a   2027-01-07  adjourn to 2027-03-01  vacated by O-3
+      CV-1  o-2    2027-01-08  room 7                 in force
+      CV-1  O-3    2027-01-09  vacate O-1a            in force
+      """)
+  })
+}
+
+test "accents and inner spaces tell cases apart, and they sort as they're listed" with scenarios {
+  input = """
+    2027-01-06 | Peña | listing | 2027-02-10 | 1 | Ames
+    2027-01-06 | Pena | listing | 2027-02-10 | 2 | ames
+    2027-01-06 | cv 1 | listing | 2027-02-10 | 3 | Bell
+    2027-01-06 | CV1 | listing | 2027-02-10 | 4 | Bell
+    2027-01-07 | CV 1 | O-1 | room | 9
+    """
+  with_tool(() => {
+    expect print_on_january_20(input) == printing("""
+      Hearing calendar as known on 2027-01-20
+
+      Date        Case  Room  Judge  Date from  Room from  Judge from
+      2027-02-10  CV1   4     Bell   listing    listing    listing
+      2027-02-10  Pena  2     ames   listing    listing    listing
+      2027-02-10  Peña  1     Ames   listing    listing    listing
+      2027-02-10  cv 1  9     Bell   listing    O-1        listing
+
+      Case  Order  Entered     Action  Status
+      cv 1  O-1    2027-01-07  room 9  in force
+      """)
+  })
+}
+
 // A tab, the C1 controls NEL and CSI, a line separator, and a direction override and isolate.
 const disturbing: List<Char> = ['\t', '\u{85}', '\u{9b}', '\u{2028}', '\u{202e}', '\u{2066}']
 
