@@ -1,4 +1,4 @@
-import ./helpers { january, march }
+import ./helpers { chars_with, january, march }
 
 test "a listing, whose names may hold spaces" {
   listing = Listing { entered: january(4), date: march(1), room: "Annex #2", judge: "Inés Ruiz" }
@@ -52,17 +52,7 @@ test "other malformed lines" {
 
 // Each character that Unicode says is invisible or a space.
 fn unseen_chars() -> List<Char> {
-  var chars = List<Char>()
-  for property in ["Default_Ignorable_Code_Point", "White_Space"] {
-    ranges = unicode.property_ranges(property) else panic("Unicode has this property")
-    for range in ranges.chunks(2) {
-      for code in range[0]..=range[1] {
-        chars.push(Char.of(u32(code)) else panic("none of these is a surrogate"))
-      }
-    }
-  }
-
-  chars
+  chars_with("Default_Ignorable_Code_Point") + chars_with("White_Space")
 }
 
 test "no field may look empty" {

@@ -1,4 +1,18 @@
 import time { Date }
+import unicode
 
 pub fn january(day: Int) -> Date { Date.of(2027, 1, day) else panic("not a day in January") }
 pub fn march(day: Int) -> Date { Date.of(2027, 3, day) else panic("not a day in March") }
+
+// Each character that has one of Unicode's properties.
+pub fn chars_with(property: Str) -> List<Char> {
+  var chars = List<Char>()
+  ranges = unicode.property_ranges(property) else panic("Unicode has this property")
+  for range in ranges.chunks(2) {
+    for code in range[0]..=range[1] {
+      chars.push(Char.of(u32(code)) else panic("none of these is a surrogate"))
+    }
+  }
+
+  chars
+}
