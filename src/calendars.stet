@@ -5,9 +5,14 @@ import time { Date }
 import ./dockets { Docket }
 import ./entries { Body, Entry }
 import ./hearings { Listing, Order }
+import ./names
 
 // Each case's docket, by the case's name.
 pub type Calendar { pub readonly dockets: Map<Text, Docket> = Map() }
+  // No two cases have the same name.
+  claim every a, _ in @dockets {
+    every b, _ in @dockets { a == b or not names.are_same(a, b) }
+  }
 
 pub data Mistake { line_number: Int, message: Text }
 pub data Rejected { mistakes: List<Mistake> }
@@ -62,7 +67,9 @@ pub fn read_lines(file: [u8]) -> List<Line> { split_lines(file).map(read_line) }
 pub spec fn history_in(lines: [Line], case_name: Text) -> History? {
   last = lines.last() else return none
   above = history_in(lines[..lines.size - 1], case_name)
-  if last is :entry(entry) and entry.case_name == case_name and may_follow(above, entry.body) {
+  if last is :entry(entry)
+      and names.are_same(entry.case_name, case_name)
+      and may_follow(above, entry.body) {
     extended(above, entry.body)
   } else {
     above
@@ -139,7 +146,9 @@ fn Calendar.add_line(edit self, line: [u8]) {
 fn Calendar.add(edit self, take entry: Entry) {
   // An entry changes its own case alone, and one that's refused changes nothing.
   claim every name: Text {
-    if name != entry.case_name or fails { @history(name) == (old self).history(name) }
+    if not names.are_same(name, entry.case_name) or fails {
+      @history(name) == (old self).history(name)
+    }
   }
 
   claim succeeds == may_follow((old self).history(entry.case_name), entry.body)

@@ -1,4 +1,5 @@
 import ./file_model { Fields }
+import ./helpers { Spelling }
 
 fn mistakes_in(file: Str) -> List<Text> {
   _ = parse(file) catch rejected {
@@ -100,17 +101,24 @@ fn expect_models_verdict(file: [u8]) {
 }
 
 // These have few values, so that names clash and dates tie.
-type Case = a | b | c
+table Case | label: Str {
+  a        | "Peña"
+  b        | "Pena"
+  c        | "Pe ña"
+}
+
 type Few = Int where 1 <= it <= 4
 type Kind = listing | adjourn | room | judge | vacate | comment | blank | garbage
-data Draft { of: Case, day: Few, name: Few, kind: Kind, value: Few }
+data Draft { of: Case, day: Few, name: Few, kind: Kind, value: Few, spellings: [Spelling; 3] }
 
 fn Draft.text(self) -> Text {
-  start = "2027-01-0{@day} | {@of.name}"
+  start = "2027-01-0{@day} | {@spellings[0].apply(@of.label)}"
+  name = @spellings[1].apply("Órden {@name}")
   match @kind {
     :listing => "{start} | listing | 2027-03-0{@value} | {@name} | J{@value}"
-    :adjourn => "{start} | {@name} | adjourn | 2027-03-0{@value}"
-    :room | :judge | :vacate => "{start} | {@name} | {@kind.name} | {@value}"
+    :adjourn => "{start} | {name} | adjourn | 2027-03-0{@value}"
+    :room | :judge => "{start} | {name} | {@kind.name} | {@value}"
+    :vacate => "{start} | {name} | vacate | {@spellings[2].apply("Órden {@value}")}"
     :comment => "# {start} | {@name} | room | {@value}"
     :blank => ""
     :garbage => "{start} | {@name} | {@value}"
@@ -119,7 +127,7 @@ fn Draft.text(self) -> Text {
 
 test "a file of any lines is judged as the model judges it" (drafts: List<Draft>) {
   texts: List<Text> =
-    ["2027-01-02 | a | listing | 2027-03-01 | 4 | Ames"] + drafts.map(draft => draft.text())
+    ["2027-01-02 | Peña | listing | 2027-03-01 | 4 | Ames"] + drafts.map(draft => draft.text())
   file = texts.join("\n")
   expect_models_verdict(file)
 

@@ -4,6 +4,7 @@ part proofs/dockets
 import time { Date }
 import ./entries { WrittenOrder }
 import ./hearings { Action, Listing, Order }
+import ./names
 
 pub type Docket {
   pub readonly listing: Listing,
@@ -11,6 +12,7 @@ pub type Docket {
   positions: Map<Text, Size> = Map(),  // Each order's position, by its name.
 }
   claim hearings.targets_are_above(@orders)
+  claim have_distinct_names(@orders)
   claim every name, at in @positions { at < @orders.size and @orders[at].name == name }
   claim every at, order in @orders { @positions.get(order.name) == at }
 
@@ -37,14 +39,16 @@ pub fn Docket.new(take listing: Listing) -> Docket { Docket { listing } }
 // Whether the clerk's order may follow these. An adjournment is judged by what was known on its own
 // date, so appending a line never makes one above it wrong.
 pub spec fn fits(listing: Listing, orders: [Order], written: WrittenOrder) -> Bool {
-  is_new = every order in orders { order.name != written.name }
+  is_new = every order in orders { not names.are_same(order.name, written.name) }
   is_new and written.entered >= listing.entered and match written.action {
     :adjourn(date) => date > listing.date and every at, order in orders {
       if hearings.is_in_force(orders, written.entered, at) and order.action is :adjourn(to) {
         date > to
       }
     }
-    :vacate(name) => any order in orders { order.name == name and order.entered <= written.entered }
+    :vacate(name) => any order in orders {
+      names.are_same(order.name, name) and order.entered <= written.entered
+    }
     :room(_) | :judge(_) => true
   }
 }
@@ -55,7 +59,8 @@ pub spec fn records(order: Order, written: WrittenOrder, above: [Order]) -> Bool
     :adjourn(date) => order.action == :adjourn(date)
     :room(room) => order.action == :room(room)
     :judge(judge) => order.action == :judge(judge)
-    :vacate(name) => order.action is :vacate(at) and at < above.size and above[at].name == name
+    :vacate(name) =>
+      order.action is :vacate(at) and at < above.size and names.are_same(above[at].name, name)
   }
 }
 
@@ -65,7 +70,10 @@ pub spec fn recorded(above: [Order], written: WrittenOrder) -> Order {
     :adjourn(date) => :adjourn(date)
     :room(room) => :room(room)
     :judge(judge) => :judge(judge)
-    :vacate(name) => :vacate(Size.of(above.find_where(order => order.name == name) else 0) else 0)
+    :vacate(name) => {
+      target = above.find_where(order => names.are_same(order.name, name)) else 0
+      :vacate(Size.of(target) else 0)
+    }
   }
 
   Order { name: written.name, entered: written.entered, action }

@@ -2,6 +2,7 @@
 import time { Date }
 import unicode
 import ./hearings { Listing }
+import ./names
 
 pub data Entry { case_name: Text, body: Body }
 
@@ -49,6 +50,9 @@ spec fn seen(field: Str) -> [Char] {
   field.char_list().filter(char => not char.is_space() and not unicode.is_default_ignorable(char))
 }
 
+// Whether this is the word "listing", in any capitals and with any spaces.
+spec fn spells_listing(name: Str) -> Bool { names.are_same(Text.from_chars(seen(name)), "listing") }
+
 spec fn is_date(field: Str) -> Bool { time.parsed_date(field) is not none }
 
 // Whether a line's fields have one of the five forms in README.md.
@@ -56,7 +60,7 @@ spec fn are_well_formed(fields: [Str]) -> Bool {
   if fields.size < 5 or not is_date(fields[0]) { return false }
   if any field in fields { seen(field).is_empty() } { return false }
   if fields[2] == "listing" { return fields.size == 6 and is_date(fields[3]) }
-  fields.size == 5 and seen(fields[2]) != "listing".char_list() and match fields[3] {
+  fields.size == 5 and not spells_listing(fields[2]) and match fields[3] {
     "adjourn" => is_date(fields[4])
     "room" | "judge" | "vacate" => true
     else => false
@@ -163,7 +167,7 @@ fn looks_empty(field: Str) -> Bool {
 
 // The tables credit the listing by this word, so an order mustn't be mistaken for it.
 fn looks_like_listing(name: Str) -> Bool {
-  claim result == (seen(name) == "listing".char_list())
+  claim result == spells_listing(name)
 
   name.char_list().filter(is_visible) == "listing".char_list()
 }

@@ -79,6 +79,17 @@ test "no order's name may look like the word that credits the listing" {
   }
 }
 
+test "nor may it be that word in other capitals" {
+  name = each("Listing", "LISTING", "lIsTiNg", "LIST ING", "Listing\u{200e}", "li\u{fb06}ing")
+  expect parse("2027-01-05 | C | {name} | room | 7") fails :wrong_shape
+}
+
+test "the grammar's own words are in lower case, and other names may be like them" {
+  expect parse("2027-01-05 | C | Listing | 2027-03-01 | 4 | Ames") fails :wrong_shape
+  expect parse("2027-01-05 | C | O-2 | Room | 7") fails :unknown_action("Room")
+  expect parse("2027-01-05 | Listing | {each("Listings", "Lísting")} | room | Listing") succeeds
+}
+
 test "a name keeps the invisible characters that its script needs" {
   name = each("علی\u{200c}زاده", "葛\u{e0100}", "\u{200f}כהן")
   expect parse("2027-01-05 | C | O-2 | judge | {name}") == order(:judge(name))

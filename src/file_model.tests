@@ -1,10 +1,12 @@
 // A slow model of README.md's rules for a file. It calls none of the program's code, and doesn't
-// use the libraries for dates and trimming that the program does. Dates are compared as text.
+// use the libraries for dates, trimming and name keys that the program does. Dates are compared as
+// text.
 import unicode
 
 // An entry's fields: ENTERED, CASE, "listing" or ORDER, and the rest.
 pub type Fields = List<Text>
 
+// In `accepted`, an order's case and target are spelled as their own lines spell them.
 pub data Verdict { bad_lines: List<Int> = [], accepted: List<Fields> = [] }
 
 pub fn judge(file: [u8]) -> Verdict {
@@ -19,8 +21,9 @@ pub fn judge(file: [u8]) -> Verdict {
       if text.char_list().any(char => Int(char) is 0x85 | 0x2028 | 0x2029) {
         verdict.bad_lines.push(at + 1)
       }
-    } else if is_well_formed(fields) and may_follow(verdict.accepted, fields) {
-      verdict.accepted.push(fields)
+    } else if is_well_formed(fields)
+        and may_follow(verdict.accepted, resolved(verdict.accepted, fields)) {
+      verdict.accepted.push(resolved(verdict.accepted, fields))
     } else {
       verdict.bad_lines.push(at + 1)
     }
@@ -67,11 +70,31 @@ fn as_seen(text: Str) -> Text {
   chars.map(char => "{char}").join("")
 }
 
+// This is the Unicode Standard's "canonical caseless match", of what can be seen.
+fn is_same_name(a: Str, b: Str) -> Bool { caseless(a) == caseless(b) }
+
+fn caseless(name: Str) -> Text {
+  shown =
+    name.char_list().map(char => if unicode.is_default_ignorable(char) { "" } else { "{char}" })
+  unicode.nfd(unicode.fold_full(unicode.nfd(without_spaces(shown.join("")))))
+}
+
+// Spells the entry's case, and any target, as the line above that gave the name.
+fn resolved(above: [Fields], take entry: Fields) -> Fields {
+  for other in above {
+    if not is_same_name(other[1], entry[1]) { continue }
+    entry[1] = other[1]
+    if entry[3] == "vacate" and is_same_name(other[2], entry[4]) { entry[4] = other[2] }
+  }
+
+  entry
+}
+
 fn is_well_formed(fields: Fields) -> Bool {
   seen = fields.map(field => as_seen(field))
   if fields.size < 5 or seen.has("") or not is_date(fields[0]) { return false }
   if fields[2] == "listing" { return fields.size == 6 and is_date(fields[3]) }
-  fields.size == 5 and seen[2] != "listing" and match fields[3] {
+  fields.size == 5 and not is_same_name(seen[2], "listing") and match fields[3] {
     "adjourn" => is_date(fields[4])
     "room" | "judge" | "vacate" => true
     else => false
@@ -85,7 +108,7 @@ fn may_follow(above: [Fields], entry: Fields) -> Bool {
   known = of_case.filter(other => other[0] <= entry[0])
   listing = known.first_where(other => other[2] == "listing") else return false
   orders = known.filter(other => other[2] != "listing")
-  if of_case.any(other => other[2] == entry[2]) { return false }
+  if of_case.any(other => is_same_name(other[2], entry[2])) { return false }
   match entry[3] {
     "vacate" => orders.any(order => order[2] == entry[4])
     "adjourn" => entry[4] > listing[3] and not orders.any(order => {

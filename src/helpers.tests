@@ -16,3 +16,17 @@ pub fn chars_with(property: Str) -> List<Char> {
 
   chars
 }
+
+// Ways to write the same name.
+pub type Spelling = unchanged | upper | lower | accents_apart | marked | padded
+
+pub fn Spelling.apply(self, name: Str) -> Text {
+  match self {
+    :unchanged => name
+    :upper => unicode.upper(name)
+    :lower => unicode.lower(name)
+    :accents_apart => unicode.nfd(name)
+    :marked => unicode.nfd(name).char_list().map(char => "{char}\u{200e}").join("")
+    :padded => "\u{200b} {name}\u{a0}\u{feff}"
+  }
+}

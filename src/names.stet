@@ -14,3 +14,5 @@ pub fn key(name: Str) -> Key {
   visible = name.char_list().filter(char => not unicode.is_default_ignorable(char))
   Key(unicode.name_key(Text.from_chars(visible)))
 }
+
+pub spec fn are_same(a: Str, b: Str) -> Bool { key(a) == key(b) }

@@ -1,6 +1,6 @@
 // Compares the whole printed calendar with a slow model, which calls none of the program's code.
 import tasks
-import ./helpers { january, march }
+import ./helpers { Spelling, january, march }
 
 // By their bytes, these sort differently than they would by number, or with case ignored.
 table Case | label: Str {
@@ -14,9 +14,10 @@ type Day = Int where 1 <= it <= 5
 type Kind = adjourn | room | judge | vacate
 
 // An order's name is its position in the list of steps. `value` is the day in March, the number of
-// the room or the judge, or how many of the case's orders back the target is.
-data Step { of: Case, day: Day, kind: Kind, value: Day }
-data Filed { name: Int, of: Case, day: Int, kind: Kind, value: Int }
+// the room or the judge, or how many of the case's orders back the target is. `spelling` is how the
+// order writes its case and its target, and the model's tables never look at it.
+data Step { of: Case, day: Day, kind: Kind, value: Day, spelling: Spelling }
+data Filed { name: Int, of: Case, day: Int, kind: Kind, value: Int, spelling: Spelling }
 
 // Each case has its own room and judge. It's listed on a day in January, for a day in March.
 type EarlyDay = Int where 1 <= it <= 2
@@ -29,7 +30,15 @@ fn Listings.get(self, of: Case) -> Listed { @by_case[Int(of)] }
 fn file_orders(listings: Listings, steps: [Step]) -> List<Filed> {
   var filed = List<Filed>()
   for name, step in steps {
-    var order = Filed { name, of: step.of, day: step.day, kind: step.kind, value: step.value }
+    var order = Filed {
+      name,
+      of: step.of,
+      day: step.day,
+      kind: step.kind,
+      value: step.value,
+      spelling: step.spelling,
+    }
+
     if step.day < listings.get(step.of).on { continue }
     if step.kind is :adjourn {
       current =
@@ -54,10 +63,14 @@ fn file_text(listings: Listings, filed: [Filed], cases: [Case]) -> Text {
   var text = "", unlisted = copy cases
   for order in filed {
     if unlisted.find(order.of) is some(at) { text.add(listing_text(listings, unlisted.remove(at))) }
-    value = if order.kind is :adjourn { "{march(order.value)}" } else { "{order.value}" }
-    text.add(
-      "{january(order.day)} | {order.of.label} | {order.name} | {order.kind.name} | {value}\n"
-    )
+    case_name = order.spelling.apply(order.of.label)
+    value = match order.kind {
+      :adjourn => "{march(order.value)}"
+      :room | :judge => "{order.value}"
+      :vacate => order.spelling.apply("{order.value}")
+    }
+
+    text.add("{january(order.day)} | {case_name} | {order.name} | {order.kind.name} | {value}\n")
   }
 
   for of in unlisted { text.add(listing_text(listings, of)) }

@@ -3,9 +3,9 @@ part of calendars
 
 spec fn is_order_named(line: Line, case_name: Text, name: Text) -> Bool {
   line is :entry(entry)
-    and entry.case_name == case_name
+    and names.are_same(entry.case_name, case_name)
     and entry.body is :order(order)
-    and order.name == name
+    and names.are_same(order.name, name)
 }
 
 // Whether the line at `at` vacates an order that no line above it gives to the same case.
@@ -118,7 +118,7 @@ pub proof fn the_same_known_entries_give_agreeing_histories(
     if history_in(a_above, case_name) is some(x)
         and history_in(b_above, case_name) is some(y)
         and last is :entry(entry)
-        and entry.case_name == case_name
+        and names.are_same(entry.case_name, case_name)
         and entry.body is :order(written) {
       dockets.a_shared_order_keeps_agreement(x.listing, x.orders, y.orders, as_of, written)
     }

@@ -36,7 +36,7 @@ proof fn others_stay_from(before: [Order], after: [Order], as_of: Date, start: S
 
 pub spec fn have_distinct_names(orders: [Order]) -> Bool {
   every i, first in orders {
-    every j, second in orders { i == j or first.name != second.name }
+    every j, second in orders { i == j or not names.are_same(first.name, second.name) }
   }
 }
 
