@@ -1,10 +1,6 @@
 # Notes
 
 ## Open questions about the spec
-- **Are names that look alike the same name?** Here they're compared exactly. So a case can be
-  listed twice, on two dates, if one listing has an invisible character in its name or spells ñ as
-  n and a combining tilde. The same goes for two orders. The other way is to compare names as they
-  look, and refuse the second.
 - **Should an unlikely date be refused?** Here it isn't. A hearing may be listed for, or adjourned
   to, a day before the entry was made.
 
@@ -17,10 +13,14 @@
 5. An adjournment never moves a hearing earlier.
 6. A malformed entry, or a reference to an order that doesn't appear earlier, is reported with its
    line number, and no calendar is printed.
+7. No two cases, and no two orders of one case, have the same name, in the sense that README.md
+   gives under "Names".
+8. Respelling a name where an order refers to its case or its target never changes the calendar.
 
 ## Other rules that a user would notice
-- Hearings are sorted by date, and then by the bytes of the case's name. Each case's orders are
-  listed in the file's order.
+- Hearings are sorted by date, and then by the bytes of the case's name as its listing spells it.
+  Each case's orders are listed in the file's order.
+- An error spells a name as the line that it reports does.
 - A hearing stays on the calendar after its date has passed, and an order may be entered after it.
 - An order that's already vacated may be vacated again. It returns only when no cancellation of it
   is in force, and until then its status names the lowest of those in the file.

@@ -59,14 +59,15 @@ The file is UTF-8 text, with one entry on each line:
 - ENTERED is the day that the entry was made. Dates are written YYYY-MM-DD. The program never looks
   at today's date, so it can't catch an entry that's dated far in the future. One that's entered as
   2072 for 2027 is accepted, and is on no calendar before 2072.
-- The other words in capitals are names: any text without a `|`, compared exactly. Spaces around a
-  field are ignored. No field may be empty, or hold only invisible characters.
+- The other words in capitals are names: any text without a `|`. Spaces around a field are ignored.
+  No field may be empty, or hold only invisible characters. The grammar's own words are written in
+  lower case.
 - Blank lines and lines that begin with `#` are skipped. A `#` anywhere else is ordinary text.
 - No line may hold an ASCII control character other than a tab. A comment can't go on after U+0085,
   U+2028 or U+2029, since some editors show what follows those as a line of its own.
 - A case is listed once. Its listing may be anywhere above its orders, and not dated after them.
-- An order's name must be new to its case, and can't be `listing`, even with spaces or invisible
-  characters added.
+- An order's name must be new to its case, and can't be `listing` in any capitals, even with spaces
+  or invisible characters added.
 - An adjournment must be to a later date than the hearing had on the day that it was entered, going
   by the lines above it.
 - `vacate` names an order of the same case that's above it and isn't dated after it. That order may
@@ -74,6 +75,23 @@ The file is UTF-8 text, with one entry on each line:
 
 The last line needs no ending, so **a script must end that line before it appends.** Otherwise the
 new entry joins it, and if it's a comment, the entry is lost with no error.
+
+### Names
+
+Two names of cases, or of orders in one case, are the same name if, once invisible characters are
+left out, they differ only in capitals, in spaces at either end, or in whether an accented letter is
+one character or two. Everything else counts: `Peña` isn't `Pena`, and `CV 1` isn't `CV1`.
+
+An order finds its case, and `vacate` its target, under any spelling of the same name. The tables
+show a case as its listing spells it, and an order as its own line does. Rooms and judges are never
+compared, and are shown as they're written.
+
+- **Letters that merely resemble each other stay different,** such as a Latin and a Cyrillic `C`, or
+  `O` and `0`. So do a hyphen and a dash, and two kinds of space inside a name. A case can still be
+  listed twice under names that differ in that way.
+- Capitals follow Unicode's rules for no particular language. So `Straße`, `STRASSE` and `Strasse`
+  are one name, and the ligature `ﬁ` is `fi`, but the Turkish `Işık` and `IŞIK` are two.
+- The invisible characters are those that Unicode calls default-ignorable.
 
 ## How a setting is worked out
 
@@ -94,6 +112,9 @@ Proved, for any file and any chosen day:
   The command then writes one error for each, prints no calendar and exits with 1.
 - **Cases.** An entry changes its own case alone, and one that's refused, such as a second listing,
   changes nothing. In an accepted file, each case has just the entries that name it.
+- **Names.** No two cases, and no two orders of one case, have the same name. A case or a target is
+  found under any spelling of its name, and keeps the spelling of its own line. Telling which
+  spellings are the same name is only tested.
 - **Settings.** The date, room and judge follow the four rules above, and each is credited to the
   listing or the order that gave it.
 - **Later entries.** Two accepted files print the same bytes if they have the same entries up to the
@@ -122,6 +143,8 @@ a setting, they don't rule out a panic.
 
 Only tested:
 
+- Which spellings are the same name, including which are the word `listing`. The claims and the code
+  share one function for that.
 - The text of each error, including that it shows the line number that was collected.
 - The alignment of the columns, and that no name can disturb a terminal from a table or an error.
 - Exit code 141, and 2 for a wrong command line.

@@ -8,10 +8,14 @@ import ./hearings { Listing, Order }
 import ./names
 
 // Each case's docket, by the case's name.
-pub type Calendar { pub readonly dockets: Map<Text, Docket> = Map() }
+pub type Calendar { pub readonly dockets: Map<names.Key, Docket> = Map() }
+  claim every key, docket in @dockets { names.key_of(docket.case_name) == key }
+
   // No two cases have the same name.
-  claim every a, _ in @dockets {
-    every b, _ in @dockets { a == b or not names.are_same(a, b) }
+  claim every a, first in @dockets {
+    every b, second in @dockets {
+      a == b or not names.are_same(first.case_name, second.case_name)
+    }
   }
 
 pub data Mistake { line_number: Int, message: Text }
@@ -27,11 +31,11 @@ fn CaseProblem.message(self) -> Text {
 }
 
 // All that a file says of one case.
-pub spec data History { listing: Listing, orders: List<Order> }
+pub spec data History { case_name: Text, listing: Listing, orders: List<Order> }
 
-pub spec fn Calendar.history(self, case_name: Text) -> History? {
-  docket = try @dockets.get(case_name)
-  History { listing: docket.listing, orders: docket.orders }
+pub spec fn Calendar.history(self, key: names.Key) -> History? {
+  docket = try @dockets.get(key)
+  History { case_name: docket.case_name, listing: docket.listing, orders: docket.orders }
 }
 
 // A case is listed once, and each of its orders has to fit what's above it.
@@ -43,12 +47,12 @@ pub spec fn may_follow(above: History?, body: Body) -> Bool {
   }
 }
 
-pub spec fn extended(above: History?, body: Body) -> History? {
-  match body {
-    :listing(listing) => History { listing, orders: [] }
+pub spec fn extended(above: History?, entry: Entry) -> History? {
+  match entry.body {
+    :listing(listing) => History { case_name: entry.case_name, listing, orders: [] }
     :order(written) => {
-      History { listing, orders } = try above
-      History { listing, orders: orders + [dockets.recorded(orders, written)] }
+      History { case_name, listing, orders } = try above
+      History { case_name, listing, orders: orders + [dockets.recorded(orders, written)] }
     }
   }
 }
@@ -64,13 +68,13 @@ fn read_line(line: [u8]) -> Line {
 pub fn read_lines(file: [u8]) -> List<Line> { split_lines(file).map(read_line) }
 
 // What the good lines say of a case.
-pub spec fn history_in(lines: [Line], case_name: Text) -> History? {
+pub spec fn history_in(lines: [Line], key: names.Key) -> History? {
   last = lines.last() else return none
-  above = history_in(lines[..lines.size - 1], case_name)
+  above = history_in(lines[..lines.size - 1], key)
   if last is :entry(entry)
-      and names.are_same(entry.case_name, case_name)
+      and names.key_of(entry.case_name) == key
       and may_follow(above, entry.body) {
-    extended(above, entry.body)
+    extended(above, entry)
   } else {
     above
   }
@@ -80,7 +84,7 @@ spec fn is_bad(line: Line, above: [Line]) -> Bool {
   match line {
     :skipped => false
     :malformed => true
-    :entry(entry) => not may_follow(history_in(above, entry.case_name), entry.body)
+    :entry(entry) => not may_follow(history_in(above, names.key_of(entry.case_name)), entry.body)
   }
 }
 
@@ -103,12 +107,12 @@ pub fn parse(file: [u8]) -> Calendar {
 
   // No entry is lost, added or given to another case.
   claim if succeeds {
-    every name: Text { result.history(name) == history_in(lines, name) }
+    every key: names.Key { result.history(key) == history_in(lines, key) }
   }
 
   var calendar = Calendar {}, mistakes = List<Mistake>()
   for at, line in split_lines(file) {
-    invariant every name: Text { calendar.history(name) == history_in(lines[..at], name) }
+    invariant every key: names.Key { calendar.history(key) == history_in(lines[..at], key) }
     invariant mistakes.map(mistake => mistake.line_number) == bad_line_numbers(lines[..at])
 
     calendar.add_line(line) catch problem {
@@ -144,26 +148,25 @@ fn Calendar.add_line(edit self, line: [u8]) {
 }
 
 fn Calendar.add(edit self, take entry: Entry) {
+  spec own = names.key_of((old entry).case_name)
+
   // An entry changes its own case alone, and one that's refused changes nothing.
-  claim every name: Text {
-    if not names.are_same(name, entry.case_name) or fails {
-      @history(name) == (old self).history(name)
-    }
+  claim every key: names.Key {
+    if key != own or fails { @history(key) == (old self).history(key) }
   }
 
-  claim succeeds == may_follow((old self).history(entry.case_name), entry.body)
-  claim if succeeds {
-    @history(entry.case_name) == extended((old self).history(entry.case_name), entry.body)
-  }
+  claim succeeds == may_follow((old self).history(own), entry.body)
+  claim if succeeds { @history(own) == extended((old self).history(own), entry) }
 
   Entry { case_name, body } = take entry
+  key = names.key(case_name)
   match take body {
     :listing(listing) => {
-      if @dockets.has(case_name) { fail CaseProblem.listed_twice(case_name) }
-      @dockets[case_name] = Docket(listing)
+      if @dockets.has(key) { fail CaseProblem.listed_twice(case_name) }
+      @dockets[key] = Docket(case_name, listing)
     }
     :order(order) => {
-      edit docket = @dockets.get(case_name) else fail CaseProblem.not_listed(case_name)
+      edit docket = @dockets.get(key) else fail CaseProblem.not_listed(case_name)
       docket.add(order)
     }
   }

@@ -17,14 +17,15 @@ test "each order goes to its own case, and two cases may use the same name for o
     2027-01-07 | B | 1 | room | 8
     2027-01-08 | A | 2 | vacate | 1
     """)
-  expect calendar.dockets.map((name, docket) => "{name}: {docket.orders.size}") == ["A: 2", "B: 1"]
+  expect calendar.dockets.map((_, docket) => "{docket.case_name}: {docket.orders.size}")
+    == ["A: 2", "B: 1"]
 }
 
 test "an empty file is an empty calendar" { expect parse("").dockets.is_empty() }
 
 test "a file from a Windows editor is read" {
   calendar = parse("\u{feff}2027-01-04 | A | listing | 2027-03-01 | 4 | Ames\r\n\r\n")
-  expect calendar.dockets.get("A")?.listing.judge == "Ames"
+  expect calendar.dockets.get(names.key("A"))?.listing.judge == "Ames"
 }
 
 test "every mistake is reported, by a line number that counts comments and blank lines" {
@@ -60,8 +61,8 @@ test "every mistake is reported, by a line number that counts comments and blank
 // Writes a calendar out again, a case at a time.
 fn fields_in(calendar: Calendar) -> List<Fields> {
   var lines = List<Fields>()
-  for name, docket in calendar.dockets {
-    listing = docket.listing
+  for _, docket in calendar.dockets {
+    (name, listing) = (docket.case_name, docket.listing)
     lines.push([
       "{listing.entered}",
       name,

@@ -7,14 +7,15 @@ import ./hearings { Action, Listing, Order }
 import ./names
 
 pub type Docket {
+  pub readonly case_name: Text,  // As the listing spells it.
   pub readonly listing: Listing,
   pub readonly orders: List<Order> = [],
-  positions: Map<Text, Size> = Map(),  // Each order's position, by its name.
+  positions: Map<names.Key, Size> = Map(),  // Each order's position, by its name.
 }
   claim hearings.targets_are_above(@orders)
   claim have_distinct_names(@orders)
-  claim every name, at in @positions { at < @orders.size and @orders[at].name == name }
-  claim every at, order in @orders { @positions.get(order.name) == at }
+  claim every key, at in @positions { at < @orders.size and names.key_of(@orders[at].name) == key }
+  claim every at, order in @orders { @positions.get(names.key_of(order.name)) == at }
 
 pub type Refusal =
   | name_taken(Text)
@@ -34,7 +35,9 @@ pub fn Refusal.message(self) -> Text {
   }
 }
 
-pub fn Docket.new(take listing: Listing) -> Docket { Docket { listing } }
+pub fn Docket.new(take case_name: Text, take listing: Listing) -> Docket {
+  Docket { case_name, listing }
+}
 
 // Whether the clerk's order may follow these. An adjournment is judged by what was known on its own
 // date, so appending a line never makes one above it wrong.
@@ -81,7 +84,7 @@ pub spec fn recorded(above: [Order], written: WrittenOrder) -> Order {
 
 pub fn Docket.add(edit self, written: WrittenOrder) {
   claim succeeds == fits(@listing, old @orders, written)
-  claim @listing == old @listing
+  claim @case_name == old @case_name and @listing == old @listing
   claim if fails { @orders == old @orders }
   claim if succeeds {
     @orders.last() is some(added)
@@ -90,11 +93,12 @@ pub fn Docket.add(edit self, written: WrittenOrder) {
       and added == recorded(old @orders, written)
   }
 
-  if @positions.has(written.name) { fail Refusal.name_taken(written.name) }
+  key = names.key(written.name)
+  if @positions.has(key) { fail Refusal.name_taken(written.name) }
   if written.entered < @listing.entered { fail Refusal.before_listing(@listing.entered) }
   action = @checked_action(written)
 
-  @positions[written.name] = @orders.size
+  @positions[key] = @orders.size
   @orders.push(Order { name: written.name, entered: written.entered, action })
 }
 
@@ -108,7 +112,7 @@ fn Docket.checked_action(self, written: WrittenOrder) -> Action {
     :room(room) => :room(room)
     :judge(judge) => :judge(judge)
     :vacate(name) => {
-      target = @positions.get(name) else fail Refusal.unknown_target(name)
+      target = @positions.get(names.key(name)) else fail Refusal.unknown_target(name)
       entered = @orders[target].entered
       if written.entered < entered { fail Refusal.before_target(name, entered) }
       :vacate(target)

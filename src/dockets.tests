@@ -7,7 +7,8 @@ fn order(name: Str, day: Int, action: WrittenAction) -> WrittenOrder {
 
 // A case that was listed on January 4 for March 1, and adjourned on January 10 to March 20.
 fn adjourned() -> Docket {
-  var docket = Docket(Listing { entered: january(4), date: march(1), room: "4", judge: "Ames" })
+  var docket =
+    Docket("C", Listing { entered: january(4), date: march(1), room: "4", judge: "Ames" })
   docket.add(order("A", 10, :adjourn(march(20))))
   docket
 }

@@ -51,7 +51,7 @@ spec fn seen(field: Str) -> [Char] {
 }
 
 // Whether this is the word "listing", in any capitals and with any spaces.
-spec fn spells_listing(name: Str) -> Bool { names.are_same(Text.from_chars(seen(name)), "listing") }
+spec fn spells_listing(name: Str) -> Bool { seen(Str(names.key_of(name))) == "listing".char_list() }
 
 spec fn is_date(field: Str) -> Bool { time.parsed_date(field) is not none }
 
@@ -168,8 +168,9 @@ fn looks_empty(field: Str) -> Bool {
 // The tables credit the listing by this word, so an order mustn't be mistaken for it.
 fn looks_like_listing(name: Str) -> Bool {
   claim result == spells_listing(name)
+  claim if name == "listing" { result } by { unfold names.key_of(name) }
 
-  name.char_list().filter(is_visible) == "listing".char_list()
+  Str(names.key(name)).char_list().filter(is_visible) == "listing".char_list()
 }
 
 fn parse_action(action: Str, value: Str) -> WrittenAction {

@@ -1,7 +1,7 @@
 // When two spellings are the same name, of a case or an order.
 import unicode
 
-// What a name is compared by. It's never shown.
+// What a name is compared by, in lower case. It's never shown.
 pub type Key = distinct Text
 
 // Two names have the same key if, once invisible characters are left out, they differ only in
@@ -9,10 +9,25 @@ pub type Key = distinct Text
 pub fn key(name: Str) -> Key {
   claim never panics
   claim terminates
+  claim result == key_of(name)
 
-  // These go first, since one could shield a space at the end, or part a letter from its accent.
-  visible = name.char_list().filter(char => not unicode.is_default_ignorable(char))
-  Key(unicode.name_key(Text.from_chars(visible)))
+  Key(normalized(name))
 }
 
-pub spec fn are_same(a: Str, b: Str) -> Bool { key(a) == key(b) }
+// What claims say in place of `key`. It has a value even for a name that would exhaust memory.
+pub spec fn key_of(name: Str) -> Key {
+  opaque
+
+  if normalized(name) returns _ { Key(normalized(name)) } else { Key("") }
+}
+
+pub spec fn are_same(a: Str, b: Str) -> Bool { key_of(a) == key_of(b) }
+
+fn normalized(name: Str) -> Text {
+  // Most names are ASCII, which has no accents or invisible characters.
+  if name.bytes.is_ascii() { return unicode.trim(name).lower_ascii() }
+
+  // Invisible characters go first, since one could shield a space or part a letter from its accent.
+  visible = name.char_list().filter(char => not unicode.is_default_ignorable(char))
+  unicode.name_key(Text.from_chars(visible))
+}

@@ -18,6 +18,13 @@ test "no invisible character counts, even beyond a space or between a letter and
   }
 }
 
+test "a name in ASCII is the same with an invisible character added" {
+  for byte in 0..128 {
+    char = Char(u8(byte))
+    expect key("{char}A{char}a{char}") == key("{char}A{char}a{char}\u{200e}")
+  }
+}
+
 test "everything else counts, and letters that resemble each other stay different" {
   (a, b) = each(
     ("Peña", "Pena"),

@@ -6,6 +6,7 @@ import unicode
 import ./calendars { Calendar }
 import ./dockets { Docket }
 import ./hearings { Action, Order, Setting }
+import ./names
 
 data Hearing { case_name: Str, setting: Setting, docket: read Docket }
 
@@ -33,7 +34,8 @@ pub fn render(calendar: Calendar, as_of: Date) -> Text {
 }
 
 spec fn is_known_hearing(calendar: Calendar, as_of: Date, hearing: Hearing) -> Bool {
-  calendar.dockets.get(hearing.case_name) is some(docket)
+  calendar.dockets.get(names.key_of(hearing.case_name)) is some(docket)
+    and hearing.case_name == docket.case_name
     and hearing.docket.listing == docket.listing
     and hearing.docket.orders == docket.orders
     and docket.listing.entered <= as_of
@@ -63,9 +65,9 @@ fn known_hearings(calendar: Calendar, as_of: Date) -> List<Hearing> {
   claim every hearing in result { is_known_hearing(calendar, as_of, hearing) }
 
   // No known case is left out.
-  claim every case_name, docket in calendar.dockets {
+  claim every _, docket in calendar.dockets {
     if docket.listing.entered <= as_of {
-      any hearing in result { hearing.case_name == case_name }
+      any hearing in result { hearing.case_name == docket.case_name }
     }
   }
 
@@ -73,15 +75,15 @@ fn known_hearings(calendar: Calendar, as_of: Date) -> List<Hearing> {
   claim are_in_order(result)
 
   var known = List<Hearing>()
-  for case_name, docket in calendar.dockets {
-    invariant every hearing in known { not _rest.has(hearing.case_name) }
+  for _, docket in calendar.dockets {
+    invariant every hearing in known { not _rest.has(names.key_of(hearing.case_name)) }
     invariant every i, first in known {
       every j, second in known { i == j or first.case_name != second.case_name }
     }
 
     if docket.listing.entered > as_of { continue }
     setting = hearings.setting(docket.listing, docket.orders, as_of)
-    known.push(Hearing { case_name, setting, docket })
+    known.push(Hearing { case_name: docket.case_name, setting, docket })
   }
 
   known.sort_by(hearing => (hearing.setting.date.value, hearing.case_name))

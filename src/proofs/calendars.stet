@@ -1,9 +1,9 @@
 // Rules about the lines of a whole file.
 part of calendars
 
-spec fn is_order_named(line: Line, case_name: Text, name: Text) -> Bool {
+spec fn is_order_named(line: Line, key: names.Key, name: Text) -> Bool {
   line is :entry(entry)
-    and names.are_same(entry.case_name, case_name)
+    and names.key_of(entry.case_name) == key
     and entry.body is :order(order)
     and names.are_same(order.name, name)
 }
@@ -14,7 +14,9 @@ spec fn dangles(lines: [Line], at: Int) -> Bool {
     and lines[at] is :entry(entry)
     and entry.body is :order(order)
     and order.action is :vacate(name)
-    and every above in lines[..at] { not is_order_named(above, entry.case_name, name) }
+    and every above in lines[..at] {
+      not is_order_named(above, names.key_of(entry.case_name), name)
+    }
 }
 
 // This is the rule as SPEC.md words it, which doesn't rely on `may_follow`.
@@ -25,18 +27,18 @@ pub proof fn malformed_and_dangling_lines_are_reported(lines: [Line], at: Size) 
   if at + 1 < lines.size {
     malformed_and_dangling_lines_are_reported(lines[..lines.size - 1], at)
   } else if lines[at] is :entry(entry) {
-    orders_come_from_lines(lines[..at], entry.case_name)
+    orders_come_from_lines(lines[..at], names.key_of(entry.case_name))
   }
 }
 
-proof fn orders_come_from_lines(lines: [Line], case_name: Text) {
-  claim if history_in(lines, case_name) is some(history) {
+proof fn orders_come_from_lines(lines: [Line], key: names.Key) {
+  claim if history_in(lines, key) is some(history) {
     every order in history.orders {
-      any line in lines { is_order_named(line, case_name, order.name) }
+      any line in lines { is_order_named(line, key, order.name) }
     }
   }
 
-  if lines.size > 0 { orders_come_from_lines(lines[..lines.size - 1], case_name) }
+  if lines.size > 0 { orders_come_from_lines(lines[..lines.size - 1], key) }
 }
 
 spec fn is_entered_by(line: Line, as_of: Date) -> Bool {
@@ -58,7 +60,9 @@ pub spec fn is_listed_by(history: History?, as_of: Date) -> Bool {
 // Whether two histories of a case differ only in what was entered after `as_of`.
 pub spec fn histories_agree(a: History?, b: History?, as_of: Date) -> Bool {
   if a is some(x) and b is some(y) and is_listed_by(a, as_of) {
-    x.listing == y.listing and hearings.agree(x.orders, y.orders, as_of)
+    x.case_name == y.case_name
+      and x.listing == y.listing
+      and hearings.agree(x.orders, y.orders, as_of)
   } else {
     not is_listed_by(a, as_of) and not is_listed_by(b, as_of)
   }
@@ -68,21 +72,21 @@ pub proof fn the_same_known_entries_give_agreeing_histories(
   a: [Line],
   b: [Line],
   as_of: Date,
-  case_name: Text,
+  key: names.Key,
 ) {
   require bad_line_numbers(a).is_empty(), bad_line_numbers(b).is_empty()
   require known_entries(a, as_of) == known_entries(b, as_of)
   require a.size <= 1 << 56, b.size <= 1 << 56
-  claim histories_agree(history_in(a, case_name), history_in(b, case_name), as_of)
+  claim histories_agree(history_in(a, key), history_in(b, key), as_of)
 
   decreases a.size + b.size
 
   // Take the last line off a file if it isn't known. Otherwise, both end with the same entry.
   (a_above, b_above) = (a[..max(a.size - 1, 0)], b[..max(b.size - 1, 0)])
   if a.last() is some(last) and not is_entered_by(last, as_of) {
-    the_same_known_entries_give_agreeing_histories(a_above, b, as_of, case_name)
-    if history_in(a_above, case_name) is some(x)
-        and history_in(b, case_name) is some(y)
+    the_same_known_entries_give_agreeing_histories(a_above, b, as_of, key)
+    if history_in(a_above, key) is some(x)
+        and history_in(b, key) is some(y)
         and x.listing.entered <= as_of
         and last is :entry(entry)
         and entry.body is :order(written) {
@@ -94,9 +98,9 @@ pub proof fn the_same_known_entries_give_agreeing_histories(
       )
     }
   } else if b.last() is some(last) and not is_entered_by(last, as_of) {
-    the_same_known_entries_give_agreeing_histories(a, b_above, as_of, case_name)
-    if history_in(a, case_name) is some(x)
-        and history_in(b_above, case_name) is some(y)
+    the_same_known_entries_give_agreeing_histories(a, b_above, as_of, key)
+    if history_in(a, key) is some(x)
+        and history_in(b_above, key) is some(y)
         and x.listing.entered <= as_of
         and last is :entry(entry)
         and entry.body is :order(written) {
@@ -112,23 +116,23 @@ pub proof fn the_same_known_entries_give_agreeing_histories(
     prove b.size > 0
     prove known_entries(b, as_of) == known_entries(b_above, as_of) + [b[b.size - 1]]
     prove b[b.size - 1] == last
-    the_same_known_entries_give_agreeing_histories(a_above, b_above, as_of, case_name)
-    histories_are_tidy(a_above, case_name)
-    histories_are_tidy(b_above, case_name)
-    if history_in(a_above, case_name) is some(x)
-        and history_in(b_above, case_name) is some(y)
+    the_same_known_entries_give_agreeing_histories(a_above, b_above, as_of, key)
+    histories_are_tidy(a_above, key)
+    histories_are_tidy(b_above, key)
+    if history_in(a_above, key) is some(x)
+        and history_in(b_above, key) is some(y)
         and last is :entry(entry)
-        and names.are_same(entry.case_name, case_name)
+        and names.key_of(entry.case_name) == key
         and entry.body is :order(written) {
       dockets.a_shared_order_keeps_agreement(x.listing, x.orders, y.orders, as_of, written)
     }
   }
 }
 
-proof fn histories_are_tidy(lines: [Line], case_name: Text) {
-  claim if history_in(lines, case_name) is some(history) {
+proof fn histories_are_tidy(lines: [Line], key: names.Key) {
+  claim if history_in(lines, key) is some(history) {
     history.orders.size <= lines.size and dockets.have_distinct_names(history.orders)
   }
 
-  if lines.size > 0 { histories_are_tidy(lines[..lines.size - 1], case_name) }
+  if lines.size > 0 { histories_are_tidy(lines[..lines.size - 1], key) }
 }

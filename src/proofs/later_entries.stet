@@ -11,10 +11,10 @@ pub proof fn later_entries_have_no_influence(a: [u8], b: [u8], as_of: Date) {
     render(x, as_of) == render(y, as_of)
   } by {
     if calendars.parse(a) returns x and calendars.parse(b) returns y {
-      prove every name: Text {
-        calendars.histories_agree(x.history(name), y.history(name), as_of)
+      prove every key: names.Key {
+        calendars.histories_agree(x.history(key), y.history(key), as_of)
       } by {
-        calendars.the_same_known_entries_give_agreeing_histories(a_lines, b_lines, as_of, name)
+        calendars.the_same_known_entries_give_agreeing_histories(a_lines, b_lines, as_of, key)
       }
 
       agreeing_calendars_print_alike(x, y, as_of)
@@ -23,8 +23,8 @@ pub proof fn later_entries_have_no_influence(a: [u8], b: [u8], as_of: Date) {
 }
 
 proof fn agreeing_calendars_print_alike(a: Calendar, b: Calendar, as_of: Date) {
-  require every name: Text {
-    calendars.histories_agree(a.history(name), b.history(name), as_of)
+  require every key: names.Key {
+    calendars.histories_agree(a.history(key), b.history(key), as_of)
   }
 
   claim render(a, as_of) == render(b, as_of)
