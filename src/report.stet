@@ -1,5 +1,5 @@
 // Lays out the calendar as it was known on a date.
-part proofs/tables, proofs/later_entries
+part proofs/tables, proofs/later_entries, proofs/respelling
 
 import time { Date }
 import unicode
