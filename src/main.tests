@@ -206,6 +206,50 @@ test "accents and inner spaces tell cases apart, and they sort as they're listed
   })
 }
 
+test "a hearing can't be listed for a day before its entry" with scenarios {
+  input = """
+    2027-01-06 | CV-2 | listing | 2027-02-10 | 4 | Ames
+    2027-01-06 | CV-1 | listing | 2026-02-10 | 4 | Ames
+    """
+  with_tool(() => {
+    expect print_on_january_20(input)
+      == refusing("line 2: the hearing's date, 2026-02-10, is before the entry's own, 2027-01-06")
+  })
+}
+
+test "nor adjourned to one, even if the order is dated after the chosen day" with scenarios {
+  input = """
+    2026-11-02 | CV-1 | listing | 2026-12-10 | 4 | Ames
+    2027-01-06 | CV-1 | O-1 | adjourn | 2027-01-05
+    """
+  with_tool(() => {
+    expect run_command("- --as-of 2026-12-01", input: input)
+      == refusing("line 2: the hearing's date, 2027-01-05, is before the entry's own, 2027-01-06")
+  })
+}
+
+test "a hearing may be set for the same day, and other orders may follow it" with scenarios {
+  input = """
+    2026-12-10 | CV-1 | listing | 2026-12-10 | 4 | Ames
+    2027-01-06 | CV-1 | O-1 | adjourn | 2027-01-06
+    2027-01-07 | CV-1 | O-2 | judge | Bell
+    2027-01-08 | CV-1 | O-3 | vacate | O-1
+    """
+  with_tool(() => {
+    expect print_on_january_20(input) == printing("""
+      Hearing calendar as known on 2027-01-20
+
+      Date        Case  Room  Judge  Date from  Room from  Judge from
+      2026-12-10  CV-1  4     Bell   listing    listing    O-2
+
+      Case  Order  Entered     Action                 Status
+      CV-1  O-1    2027-01-06  adjourn to 2027-01-06  vacated by O-3
+      CV-1  O-2    2027-01-07  judge Bell             in force
+      CV-1  O-3    2027-01-08  vacate O-1             in force
+      """)
+  })
+}
+
 // A tab, the C1 controls NEL and CSI, a line separator, and a direction override and isolate.
 const disturbing: List<Char> = ['\t', '\u{85}', '\u{9b}', '\u{2028}', '\u{202e}', '\u{2066}']
 
