@@ -38,10 +38,10 @@ pub spec fn Calendar.history(self, key: names.Key) -> History? {
   History { case_name: docket.case_name, listing: docket.listing, orders: docket.orders }
 }
 
-// A case is listed once, and each of its orders has to fit what's above it.
+// A case is listed once, not for a day already past, and each order has to fit what's above it.
 pub spec fn may_follow(above: History?, body: Body) -> Bool {
   match body {
-    :listing(_) => above is none
+    :listing(listing) => above is none and listing.date >= listing.entered
     :order(written) =>
       above is some(history) and dockets.fits(history.listing, history.orders, written)
   }

@@ -110,14 +110,24 @@ table Case | label: Str {
 
 type Few = Int where 1 <= it <= 4
 type Kind = listing | adjourn | room | judge | vacate | comment | blank | garbage
-data Draft { of: Case, day: Few, name: Few, kind: Kind, value: Few, spellings: [Spelling; 3] }
+
+data Draft {
+  of: Case,
+  day: Few,
+  name: Few,
+  kind: Kind,
+  value: Few,
+  spellings: [Spelling; 3],
+  is_for_january: Bool,  // The hearing may then be before the entry, or on the same day.
+}
 
 fn Draft.text(self) -> Text {
+  date = if @is_for_january { "2027-01-0{@value}" } else { "2027-03-0{@value}" }
   start = "2027-01-0{@day} | {@spellings[0].apply(@of.label)}"
   name = @spellings[1].apply("Órden {@name}")
   match @kind {
-    :listing => "{start} | listing | 2027-03-0{@value} | {@name} | J{@value}"
-    :adjourn => "{start} | {name} | adjourn | 2027-03-0{@value}"
+    :listing => "{start} | listing | {date} | {@name} | J{@value}"
+    :adjourn => "{start} | {name} | adjourn | {date}"
     :room | :judge => "{start} | {name} | {@kind.name} | {@value}"
     :vacate => "{start} | {name} | vacate | {@spellings[2].apply("Órden {@value}")}"
     :comment => "# {start} | {@name} | room | {@value}"
@@ -141,6 +151,17 @@ test "a file of any lines is judged as the model judges it" (drafts: List<Draft>
 
   expect parse(mended) succeeds
   expect_models_verdict(mended)
+}
+
+test "a case is accepted just if its dates run forward, across the new year" {
+  days = ["2026-12-30", "2026-12-31", "2027-01-01", "2027-01-02"]
+  (listed, first, ordered, second) = (each(0..4), each(0..4), each(0..4), each(0..4))
+  file = """
+    {days[listed]} | A | listing | {days[first]} | 4 | Ames
+    {days[ordered]} | A | 1 | adjourn | {days[second]}
+    """
+  expect mistakes_in(file).is_empty() == (listed <= first < second and listed <= ordered <= second)
+  expect_models_verdict(file)
 }
 
 const each_kind_of_line = "\u{feff}# Orders\r\n" + """

@@ -17,6 +17,12 @@ pub type Docket {
   claim every key, at in @positions { at < @orders.size and names.key_of(@orders[at].name) == key }
   claim every at, order in @orders { @positions.get(names.key_of(order.name)) == at }
 
+  // No listing or adjournment is for a day before it was entered.
+  claim @listing.date >= @listing.entered
+  claim every order in @orders {
+    if order.action is :adjourn(date) { date >= order.entered }
+  }
+
 pub type Refusal =
   | name_taken(Text)
   | before_listing(entered: Date)
@@ -44,11 +50,13 @@ pub fn Docket.new(take case_name: Text, take listing: Listing) -> Docket {
 pub spec fn fits(listing: Listing, orders: [Order], written: WrittenOrder) -> Bool {
   is_new = every order in orders { not names.are_same(order.name, written.name) }
   is_new and written.entered >= listing.entered and match written.action {
-    :adjourn(date) => date > listing.date and every at, order in orders {
-      if hearings.is_in_force(orders, written.entered, at) and order.action is :adjourn(to) {
-        date > to
+    :adjourn(date) => date >= written.entered
+      and date > listing.date
+      and every at, order in orders {
+        if hearings.is_in_force(orders, written.entered, at) and order.action is :adjourn(to) {
+          date > to
+        }
       }
-    }
     :vacate(name) => any order in orders {
       names.are_same(order.name, name) and order.entered <= written.entered
     }

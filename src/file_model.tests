@@ -103,7 +103,7 @@ fn is_well_formed(fields: Fields) -> Bool {
 
 fn may_follow(above: [Fields], entry: Fields) -> Bool {
   of_case = above.filter(other => other[1] == entry[1])
-  if entry[2] == "listing" { return of_case.is_empty() }
+  if entry[2] == "listing" { return of_case.is_empty() and entry[3] >= entry[0] }
 
   known = of_case.filter(other => other[0] <= entry[0])
   listing = known.first_where(other => other[2] == "listing") else return false
@@ -111,7 +111,7 @@ fn may_follow(above: [Fields], entry: Fields) -> Bool {
   if of_case.any(other => is_same_name(other[2], entry[2])) { return false }
   match entry[3] {
     "vacate" => orders.any(order => order[2] == entry[4])
-    "adjourn" => entry[4] > listing[3] and not orders.any(order => {
+    "adjourn" => entry[4] >= entry[0] and entry[4] > listing[3] and not orders.any(order => {
       order[3] == "adjourn" and order[4] >= entry[4] and stands(orders, order)
     })
     else => true
