@@ -1,8 +1,7 @@
 # Notes
 
 ## Open questions about the spec
-- **Should an unlikely date be refused?** Here it isn't. A hearing may be listed for, or adjourned
-  to, a day before the entry was made.
+None.
 
 ## Rules that must always hold
 1. Nothing entered after the chosen date influences the calendar shown.
@@ -16,12 +15,14 @@
 7. No two cases, and no two orders of one case, have the same name, in the sense that README.md
    gives under "Names".
 8. Respelling a name where an order refers to its case or its target never changes the calendar.
+9. No accepted listing or adjournment is for a day before it was entered.
 
 ## Other rules that a user would notice
 - Hearings are sorted by date, and then by the bytes of the case's name as its listing spells it.
   Each case's orders are listed in the file's order.
 - An error spells a name as the line that it reports does.
 - A hearing stays on the calendar after its date has passed, and an order may be entered after it.
+  Vacating may restore a date that has passed.
 - An order that's already vacated may be vacated again. It returns only when no cancellation of it
   is in force, and until then its status names the lowest of those in the file.
 - Of two adjournments in force, the later hearing date holds, even if the other order is newer. If

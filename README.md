@@ -68,6 +68,8 @@ The file is UTF-8 text, with one entry on each line:
 - A case is listed once. Its listing may be anywhere above its orders, and not dated after them.
 - An order's name must be new to its case, and can't be `listing` in any capitals, even with spaces
   or invisible characters added.
+- A listing or an adjournment can't be for a day before its own ENTERED. The same day is allowed. To
+  record a past hearing, give the entry its true, earlier date.
 - An adjournment must be to a later date than the hearing had on the day that it was entered, going
   by the lines above it.
 - `vacate` names an order of the same case that's above it and isn't dated after it. That order may
@@ -116,6 +118,7 @@ Proved, for any file and any chosen day:
   found under any spelling of its name, and keeps the spelling of its own line. Two files that differ
   only in how their orders spell those references are refused for the same lines, or else print the
   same bytes. Telling which spellings are the same name is only tested.
+- **Past days.** No accepted listing or adjournment is for a day before it was entered.
 - **Settings.** The date, room and judge follow the four rules above, and each is credited to the
   listing or the order that gave it.
 - **Later entries.** Two accepted files print the same bytes if they have the same entries up to the

@@ -1,4 +1,4 @@
-// A docket is one case's listing and orders. It refuses an order that doesn't fit those before it.
+// A docket is one case's listing and orders. It refuses an entry that doesn't fit those before it.
 part proofs/dockets
 
 import time { Date }
@@ -27,6 +27,7 @@ pub type Refusal =
   | name_taken(Text)
   | before_listing(entered: Date)
   | not_later(current: Date)
+  | already_past(date: Date, entered: Date)
   | unknown_target(Text)
   | before_target(name: Text, entered: Date)
 
@@ -35,6 +36,8 @@ pub fn Refusal.message(self) -> Text {
     :name_taken(name) => "this case already has an order \"{name}\""
     :before_listing(entered) => "the order is dated before its case was listed, on {entered}"
     :not_later(current) => "an adjournment must be to a date after {current}, the hearing's date"
+    :already_past(date, entered) =>
+      "the hearing's date, {date}, is before the entry's own, {entered}"
     :unknown_target(name) => "this case has no valid order \"{name}\" above this line"
     :before_target(name, entered) =>
       "the order is dated before \"{name}\" was entered, on {entered}"
@@ -42,6 +45,7 @@ pub fn Refusal.message(self) -> Text {
 }
 
 pub fn Docket.new(take case_name: Text, take listing: Listing) -> Docket {
+  if listing.date < listing.entered { fail Refusal.already_past(listing.date, listing.entered) }
   Docket { case_name, listing }
 }
 
@@ -115,6 +119,7 @@ fn Docket.checked_action(self, written: WrittenOrder) -> Action {
     :adjourn(date) => {
       current = hearings.setting(@listing, @orders, written.entered).date.value
       if date <= current { fail Refusal.not_later(current) }
+      if date < written.entered { fail Refusal.already_past(date, written.entered) }
       :adjourn(date)
     }
     :room(room) => :room(room)
