@@ -157,7 +157,7 @@ Only tested:
 Two slow, separate models also check the program. One judges which lines of generated and damaged
 files are bad, and the other writes out the tables of generated files.
 
-The whole file is held in memory. One with a million entries takes about a second and 550 to 850 MB.
-Each adjournment is checked against all of its own case's orders, so 1,000 adjournments of a single
-case take 0.01 seconds, 30,000 about three, and 60,000 about fifteen. Every row is padded to the
-longest name in its column, so one name of 5,000 letters among 100,000 cases takes 1 GB.
+The whole file is held in memory. One with a million entries takes one or two seconds and 600 to
+950 MB. Each adjournment is checked against all of its own case's orders, so 1,000 adjournments of a
+single case take 0.01 seconds, 30,000 about three, and 60,000 about fifteen. Every row is padded to
+the longest name in its column, so one name of 5,000 letters among 100,000 cases takes 1 GB.

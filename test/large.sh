@@ -13,6 +13,18 @@ awk 'BEGIN {
 "$PROGRAM" wide --as-of 2027-01-04 > out
 [ "$(grep -c '^2027-03-01  C[0-9]* *7  *Ames  *listing  *R  *listing$' out)" = 100000 ]
 
+# The same cases, with an accent in each name, and every reference spelled another way.
+awk 'BEGIN {
+  for (i = 0; i < 100000; i++) print "2027-01-01 | Peña " i " | listing | 2027-03-01 | 4 | Ames"
+  for (i = 0; i < 100000; i++) {
+    print "2027-01-02 | PEÑA " i " | Á | adjourn | 2027-04-01"
+    print "2027-01-03 | pen\314\203a " i " | R | room | 7"
+    print "2027-01-04 | Peña " i "\342\200\216 | V | vacate | a\314\201"
+  }
+}' > respelled
+"$PROGRAM" respelled --as-of 2027-01-04 > out
+[ "$(grep -c '^2027-03-01  Peña [0-9]* *7  *Ames  *listing  *R  *listing$' out)" = 100000 ]
+
 # Each order vacates the one before, so an even number of them leaves the adjournment in force.
 awk 'BEGIN {
   print "2027-01-01 | C | listing | 2027-03-01 | 4 | Ames"
