@@ -115,9 +115,9 @@ Proved, for any file and any chosen day:
 - **Cases.** An entry changes its own case alone, and one that's refused, such as a second listing,
   changes nothing. In an accepted file, each case has just the entries that name it.
 - **Names.** No two cases, and no two orders of one case, have the same name. A case or a target is
-  found under any spelling of its name, and keeps the spelling of its own line. Two files that differ
-  only in how their orders spell those references are refused for the same lines, or else print the
-  same bytes. Telling which spellings are the same name is only tested.
+  found under any spelling of its name, and keeps the spelling of its own line. Two files that
+  differ only in how their orders spell those references are refused for the same lines, or else
+  print the same bytes. Telling which spellings are the same name is only tested.
 - **Past days.** No accepted listing or adjournment is for a day before it was entered.
 - **Settings.** The date, room and judge follow the four rules above, and each is credited to the
   listing or the order that gave it.
