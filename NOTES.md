@@ -16,6 +16,11 @@ None.
    gives under "Names".
 8. Respelling a name where an order refers to its case or its target never changes the calendar.
 9. No accepted listing or adjournment is for a day before it was entered.
+10. A hearing that fitted a list's choices on any calendar that counts, up to and including the
+    chosen date's, is in exactly one of the list's two tables. No other hearing is in either.
+11. A list never disagrees with the calendar of the same date about a hearing's setting or its
+    sources.
+12. Nothing entered after the chosen date influences a list.
 
 ## Other rules that a user would notice
 - Hearings are sorted by date, and then by the bytes of the case's name as its listing spells it.
@@ -30,11 +35,15 @@ None.
 - A listing is known from its entry date, so a new case doesn't change earlier days' calendars.
 - A backdated order counts from its own date, so it changes what's printed for the days since then.
 - An entry date far in the future is accepted, since the answer mustn't depend on today's date.
-- A bad entry stops the calendar, whatever date is chosen.
+- A bad entry stops the calendar or a list, whatever date is chosen and whichever case it's about.
 - A bad line is left out while the rest is checked, so lines that rely on it are reported too. It
   has to be corrected where it stands, since no appended order can mend it.
 - A byte-order mark, CR LF line endings and a last line with no ending are accepted, since clerks'
   editors save files that way.
 - A tab or another character in a name that could disturb a terminal is printed as U+FFFD, in the
-  tables and in errors. The tables leave out the invisible direction marks U+200E, U+200F
-  and U+061C.
+  tables, in a list's second line and in errors. All but the errors leave out the invisible
+  direction marks U+200E, U+200F and U+061C.
+- A list's `--through` may be the same day as its `--on`, and its second line then gives both.
+- `--since` may be the chosen date itself, and then nothing has moved off.
+- A room or a judge that the file never names isn't an error. Its list is empty.
+- A hearing can move off a list after its own date has passed, since an order may be entered then.
