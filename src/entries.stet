@@ -46,7 +46,7 @@ spec fn has_line_break(text: Str) -> Bool {
 }
 
 // The characters of a field that a reader can see.
-spec fn seen(field: Str) -> [Char] {
+pub spec fn seen(field: Str) -> [Char] {
   field.char_list().filter(char => not char.is_space() and not unicode.is_default_ignorable(char))
 }
 
@@ -159,7 +159,7 @@ fn is_visible(char: Char) -> Bool {
   not char.is_space() and not unicode.is_default_ignorable(char)
 }
 
-fn looks_empty(field: Str) -> Bool {
+pub fn looks_empty(field: Str) -> Bool {
   claim result == seen(field).is_empty()
 
   not field.chars.any(is_visible)

@@ -339,3 +339,108 @@ test "a reader that goes away ends the tool with 141" with scenarios {
     expect process.wait_for_exit(1m) == 141
   })
 }
+
+const two_days = """
+  2027-01-04 | CV-1 | listing | 2027-02-10 | 4 | Ames
+  2027-01-04 | CV-2 | listing | 2027-02-10 | 4 | Ames
+  2027-01-04 | CR-7 | listing | 2027-02-11 | 2 | Bell
+  2027-01-08 | CV-2 | O-1 | adjourn | 2027-03-01
+  2027-01-11 | CV-2 | O-2 | room | 7
+  2027-01-20 | CV-2 | O-3 | vacate | O-1
+  2027-01-20 | CV-9 | listing | 2027-02-10 | 4 | Ames
+  """
+
+test "a day's list has that day's hearings, including one that's back, and no orders"
+    with scenarios {
+  with_tool(() => {
+    expect run_command("- --as-of 2027-01-20 --on 2027-02-10", input: two_days) == printing("""
+      Hearing list as known on 2027-01-20
+      For 2027-02-10
+
+      Date        Case  Room  Judge  Date from  Room from  Judge from
+      2027-02-10  CV-1  4     Ames   listing    listing    listing
+      2027-02-10  CV-2  7     Ames   listing    O-2        listing
+      2027-02-10  CV-9  4     Ames   listing    listing    listing
+      """)
+  })
+}
+
+test "a list may be empty" with scenarios {
+  with_tool(() => {
+    expect run_command("- --as-of 2027-01-10 --room 7", input: two_days) == printing("""
+      Hearing list as known on 2027-01-10
+      For room 7
+
+      No hearings are on this list.
+      """)
+  })
+}
+
+test "a list's choices are shown in a fixed order, trimmed, and safe for a terminal"
+    with scenarios {
+  with_tool(() => {
+    for char in disturbing + ['\n', '\u{1b}'] {
+      typed = "--judge ' A{char}B\u{200e}\u{a0}' --room '\t4{char}b ' --through 2027-02-10"
+      expect run_command("in --as-of 2027-01-10 {typed} --on 2027-02-10") == printing("""
+        Hearing list as known on 2027-01-10
+        For 2027-02-10 through 2027-02-10, room 4\u{fffd}b, judge A\u{fffd}B
+
+        No hearings are on this list.
+        """)
+    }
+  })
+}
+
+test "a room's dash isn't a hyphen, and its no-break space isn't a plain one" with scenarios {
+  input = """
+    2027-01-04 | A | listing | 2027-02-10 | Hall 4-B | Ames
+    2027-01-04 | B | listing | 2027-02-10 | Hall 4\u{2013}B | Ames
+    2027-01-04 | C | listing | 2027-02-10 | Hall\u{a0}4-B | Ames
+    """
+  with_tool(() => {
+    expect run_command("- --as-of 2027-01-04 --room 'hall 4-b'", input: input) == printing("""
+      Hearing list as known on 2027-01-04
+      For room hall 4-b
+
+      Date        Case  Room      Judge  Date from  Room from  Judge from
+      2027-02-10  A     Hall 4-B  Ames   listing    listing    listing
+      """)
+  })
+}
+
+test "a bad entry stops a list, even if it's later and about a case that isn't on it"
+    with scenarios {
+  input = """
+    2027-01-04 | CV-1 | listing | 2027-02-10 | 4 | Ames
+    2027-01-04 | CV-2 | listing | 2027-03-10 | 2 | Bell
+    2027-01-25 | CV-2 | O-1 | vacate | O-9
+    """
+  with_tool(() => {
+    expect run_command("- --as-of 2027-01-19 --on 2027-02-10", input: input)
+      == refusing(`line 3: this case has no valid order "O-9" above this line`)
+  })
+}
+
+test "a wrong choice exits with 2, and its option is named" with scenarios {
+  (arguments, error) = each(
+    ("--through 2027-02-10", "--through needs --on"),
+    ("--room 4 --through 2027-02-10", "--through needs --on"),
+    ("--on 2027-02-10 --through 2027-02-09", "--through is before --on"),
+    ("--on 2027-02-30", "--on"),
+    ("--on 2027-02-10 --through tomorrow", "--through"),
+    ("--room ''", "--room"),
+    ("--room ' \u{a0}'", "--room"),
+    ("--judge ''", "--judge"),
+    ("--judge '\u{200b} \u{200e}'", "--judge"),
+    ("--as-of 2027-01-19", "--as-of was given twice"),
+    ("--on 2027-02-10 --on 2027-02-10", "--on was given twice"),
+    ("--on 2027-02-10 --through 2027-02-11 --through 2027-02-12", "--through was given twice"),
+    ("--room 4 --room=7", "--room was given twice"),
+    ("--judge Ames --judge Bell", "--judge was given twice"),
+  )
+  with_tool(() => {
+    refused = run_command("- --as-of 2027-01-19 {arguments}", input: two_days)
+    expect refused.exit_code == 2 and refused.stdout == ""
+    expect refused.stderr.starts_with("hearings: {error}")
+  })
+}

@@ -1,9 +1,10 @@
 // Lays out the calendar as it was known on a date.
-part proofs/tables, proofs/later_entries, proofs/respelling
+part lists, proofs/tables, proofs/later_entries, proofs/respelling
 
 import time { Date }
 import unicode
 import ./calendars { Calendar }
+import ./choices { Choices, Dates }
 import ./dockets { Docket }
 import ./hearings { Action, Order, Setting }
 import ./names
