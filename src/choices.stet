@@ -5,7 +5,12 @@ import ./hearings { Setting }
 import ./names
 
 // A part that's none wasn't chosen, so anything fits it.
-pub data Choices { dates: Dates? = none, room: Name? = none, judge: Name? = none }
+pub data Choices {
+  dates: Dates? = none,
+  room: Name? = none,
+  judge: Name? = none,
+  since: Date? = none,  // The first day whose calendar counts for moving off the list.
+}
 
 // One hearing date, or a span that includes both ends.
 pub data Dates { on: Date, through: Date? = none }

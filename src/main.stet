@@ -1,4 +1,5 @@
 // hearings FILE --as-of DATE [--on DAY [--through DAY]] [--room ROOM] [--judge JUDGE]
+//   [--since DAY]
 import cli
 import io
 import printf
@@ -24,9 +25,13 @@ data Options {
   through: Date?,        // with --on, list those up to and including this day too
   room: TypedName?,      // list the hearings in this room
   judge: TypedName?,     // list the hearings before this judge
+  since: Date?,          // show only what has moved off the list since this day
 }
   where through is none or on is not none, "--through needs --on",
-    not (on is some(first) and through is some(last) and last < first), "--through is before --on"
+    not (on is some(first) and through is some(last) and last < first), "--through is before --on",
+    (since else as_of) <= as_of, "--since is after --as-of",
+    since is none or on is not none or room is not none or judge is not none,
+    "--since needs --on, --room or --judge"
 
 Options is cli.Cli {
   file as "FILE",
@@ -34,7 +39,8 @@ Options is cli.Cli {
   on as "--on DAY",
   through as "--through DAY",
   room as "--room ROOM",
-  judge as "--judge JUDGE"
+  judge as "--judge JUDGE",
+  since as "--since DAY"
 }
 
 // Returns none if the whole calendar is wanted.
@@ -44,6 +50,7 @@ fn Options.chosen(self) -> Choices? {
     dates: @on.map(on => Dates { on, through: @through }),
     room: @room.map(room => Name(room)),
     judge: @judge.map(judge => Name(judge)),
+    since: @since,
   }
 }
 

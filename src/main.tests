@@ -432,6 +432,10 @@ test "a wrong choice exits with 2, and its option is named" with scenarios {
     ("--room ' \u{a0}'", "--room"),
     ("--judge ''", "--judge"),
     ("--judge '\u{200b} \u{200e}'", "--judge"),
+    ("--room 4 --since 2027-01-20", "--since is after --as-of"),
+    ("--since 2027-01-10", "--since needs --on, --room or --judge"),
+    ("--room 4 --since 2027-1-10", "--since"),
+    ("--room 4 --since 2027-01-10 --since 2027-01-11", "--since was given twice"),
     ("--as-of 2027-01-19", "--as-of was given twice"),
     ("--on 2027-02-10 --on 2027-02-10", "--on was given twice"),
     ("--on 2027-02-10 --through 2027-02-11 --through 2027-02-12", "--through was given twice"),
@@ -442,5 +446,149 @@ test "a wrong choice exits with 2, and its option is named" with scenarios {
     refused = run_command("- --as-of 2027-01-19 {arguments}", input: two_days)
     expect refused.exit_code == 2 and refused.stdout == ""
     expect refused.stderr.starts_with("hearings: {error}")
+  })
+}
+
+test "an adjourned hearing has moved off its day's list" with scenarios {
+  with_tool(() => {
+    arguments = "- --as-of 2027-01-19 --on 2027-02-10"
+    expect run_command(arguments, input: two_days) == printing("""
+      Hearing list as known on 2027-01-19
+      For 2027-02-10
+
+      Date        Case  Room  Judge  Date from  Room from  Judge from
+      2027-02-10  CV-1  4     Ames   listing    listing    listing
+
+      Moved off this list
+
+      Old date    Case  Old room  Old judge  Moved       By   Date        Room  Judge
+      2027-02-10  CV-2  4         Ames       2027-01-08  O-1  2027-03-01  7     Ames
+      """)
+  })
+}
+
+test "a hearing can move within a span, off it by vacating, or be on no day's calendar"
+    with scenarios {
+  input = """
+    2027-01-04 | CV-1 | listing | 2027-02-08 | 4 | Ames
+    2027-01-04 | CV-2 | listing | 2027-02-01 | 4 | Ames
+    2027-01-04 | CV-3 | listing | 2027-02-09 | 4 | Ames
+    2027-01-04 | CV-4 | listing | 2027-02-09 | 4 | Ames
+    2027-01-05 | CV-1 | O-1 | adjourn | 2027-02-12
+    2027-01-05 | CV-2 | O-1 | adjourn | 2027-02-11
+    2027-01-06 | CV-3 | O-1 | adjourn | 2027-02-13
+    2027-01-07 | CV-3 | O-2 | vacate | O-1
+    2027-01-08 | CV-3 | O-3 | judge | Bell
+    2027-01-11 | CV-2 | O-2 | vacate | o-1
+    2027-01-12 | CV-3 | O-4 | room | 2
+    2027-01-12 | CV-3 | O-5 | vacate | O-2
+    2027-01-04 | CV-4 | O-1 | adjourn | 2027-03-01
+    """
+  with_tool(() => {
+    arguments = "- --as-of 2027-01-15 --on 2027-02-08 --through 2027-02-12"
+    expect run_command(arguments, input: input) == printing("""
+      Hearing list as known on 2027-01-15
+      For 2027-02-08 through 2027-02-12
+
+      Date        Case  Room  Judge  Date from  Room from  Judge from
+      2027-02-12  CV-1  4     Ames   O-1        listing    listing
+
+      Moved off this list
+
+      Old date    Case  Old room  Old judge  Moved       By        Date        Room  Judge
+      2027-02-09  CV-3  4         Bell       2027-01-12  O-4, O-5  2027-02-13  2     Bell
+      2027-02-11  CV-2  4         Ames       2027-01-11  O-2       2027-02-01  4     Ames
+      """)
+  })
+}
+
+test "a setting has to meet all the choices at once, in any spelling" with scenarios {
+  input = """
+    2027-01-04 | CV-1 | listing | 2027-02-10 | Annex | Inés Ruiz
+    2027-01-04 | CV-2 | listing | 2027-02-10 | ANNEX | Inés Ruiz
+    2027-01-04 | CV-3 | listing | 2027-02-10 | Annex | Ines Ruiz
+    2027-01-04 | CV-4 | listing | 2027-02-10 | Annex | Ames
+    2027-01-05 | CV-4 | O-1 | room | 2
+    2027-01-06 | CV-4 | O-2 | judge | Inés Ruiz
+    2027-01-12 | CV-2 | O-1 | room | 7
+    2027-01-07 | CV-2 | O-2 | judge | Bell
+    """
+  with_tool(() => {
+    arguments = "- --as-of 2027-01-15 --judge 'INÉS RUIZ' --room annex --on 2027-02-10"
+    expect run_command(arguments, input: input) == printing("""
+      Hearing list as known on 2027-01-15
+      For 2027-02-10, room annex, judge INÉS RUIZ
+
+      Date        Case  Room   Judge      Date from  Room from  Judge from
+      2027-02-10  CV-1  Annex  Inés Ruiz  listing    listing    listing
+
+      Moved off this list
+
+      Old date    Case  Old room  Old judge  Moved       By   Date        Room  Judge
+      2027-02-10  CV-2  ANNEX     Inés Ruiz  2027-01-07  O-2  2027-02-10  7     Bell
+      """)
+  })
+}
+
+test "with --since, only that day's calendar and later ones count" with scenarios {
+  input = """
+    2027-01-04 | CV-1 | listing | 2027-02-10 | 4 | Ames
+    2027-01-04 | CV-2 | listing | 2027-02-17 | 4 | Ames
+    2027-01-04 | CV-3 | listing | 2027-02-03 | 4 | Ames
+    2027-01-11 | CV-1 | O-1 | judge | Bell
+    2027-01-12 | CV-2 | O-1 | judge | Bell
+    2027-01-15 | CV-3 | O-1 | judge | Chen
+    """
+  with_tool(() => {
+    arguments = "- --as-of 2027-01-15 --judge Ames --since 2027-01-11"
+    expect run_command(arguments, input: input) == printing("""
+      Hearing list as known on 2027-01-15
+      For judge Ames
+
+      No hearings are on this list.
+
+      Moved off this list since 2027-01-11
+
+      Old date    Case  Old room  Old judge  Moved       By   Date        Room  Judge
+      2027-02-03  CV-3  4         Ames       2027-01-15  O-1  2027-02-03  4     Chen
+      2027-02-17  CV-2  4         Ames       2027-01-12  O-1  2027-02-17  4     Bell
+      """)
+  })
+}
+
+test "a name can't disturb a terminal from the table of moves" with scenarios {
+  input = """
+    2027-01-04 | C?1 | listing | 2027-03-01 | R?1 | J?1
+    2027-01-05 | C?1 | O?1 | room | R?2
+    2027-01-05 | C?1 | O?2 | judge | J?2
+    """
+  expected = """
+    Hearing list as known on 2027-01-09
+    For room r?1
+
+    No hearings are on this list.
+
+    Moved off this list
+
+    Old date    Case  Old room  Old judge  Moved       By        Date        Room  Judge
+    2027-03-01  C?1   R?1       J?1        2027-01-05  O?1, O?2  2027-03-01  R?2   J?2
+    """.replace("?", "\u{fffd}")
+  with_tool(() => {
+    for char in disturbing {
+      arguments = "- --as-of 2027-01-09 --room 'r{char}1'"
+      expect run_command(arguments, input: input.replace("?", "{char}")) == printing(expected)
+    }
+  })
+}
+
+test "a hearing can move off on the second day that there is, or on the last" with scenarios {
+  (day, since) = each(("0000-01-02", "0000-01-01"), ("9999-12-31", "9999-12-30"))
+  input = """
+    0000-01-01 | A | listing | 9999-12-31 | 4 | Ames
+    {day} | A | O-1 | room | 7
+    """
+  with_tool(() => {
+    expect run_command("- --as-of 9999-12-31 --room 4 --since {since}", input: input).stdout
+      .ends_with("9999-12-31  A     4         Ames       {day}  O-1  9999-12-31  7     Ames\n")
   })
 }

@@ -7,6 +7,7 @@ import ./calendars { Calendar }
 import ./choices { Choices, Dates }
 import ./dockets { Docket }
 import ./hearings { Action, Order, Setting }
+import ./moves { Move }
 import ./names
 
 data Hearing { case_name: Str, setting: Setting, docket: read Docket }
