@@ -1,5 +1,7 @@
-// Compares the whole printed calendar with a slow model, which calls none of the program's code.
+// Compares the whole printed calendar, and each list, with a slow model, which calls none of the
+// program's code.
 import tasks
+import ./choices { Name }
 import ./helpers { Spelling, january, march }
 
 // By their bytes, these sort differently than they would by number, or with case ignored.
@@ -185,4 +187,118 @@ test "a damaged file is printed or rejected, with no panic or hang" (position: u
   tasks.isolated(limits: tasks.Limits { cpu: :total(1s), memory: 1 << 28 }, () => {
     _ = printed(file, 31) catch rejected { expect rejected.mistakes[0].line_number >= damaged_line }
   })
+}
+
+data ModelSetting { date: Int, room: Text, judge: Text }
+
+fn model_setting(listings: Listings, filed: [Filed], of: Case, day: Int) -> ModelSetting {
+  orders = known(filed, of, day)
+  ModelSetting {
+    date: deciding(orders, :adjourn)?.value else listings.get(of).date,
+    room: deciding(orders, :room).map(order => "{order.value}") else "R{of.name}",
+    judge: deciding(orders, :judge).map(order => "{order.value}") else "J{of.name}",
+  }
+}
+
+// `on` and `through` are days in March, and `since` is one in January.
+data Asked { on: Int?, through: Int?, room: Text?, judge: Text?, since: Int? }
+
+// Each way to ask for parts of one setting, so that few lists are empty.
+fn ways_to_ask(setting: ModelSetting, since: Int?) -> List<Asked> {
+  var ways = List<Asked>()
+  spans: List<(Int?, Int?)> = [(none, none), (setting.date, none), (setting.date, setting.date + 1)]
+  rooms: List<Text?> = [none, setting.room.lower_ascii()]
+  judges: List<Text?> = [none, setting.judge.upper_ascii()]
+  for (on, through) in spans {
+    for room in rooms {
+      for judge in judges { ways.push(Asked { on, through, room, judge, since }) }
+    }
+  }
+
+  ways.filter(way => way.on is not none or way.room is not none or way.judge is not none)
+}
+
+fn Asked.is_met_by(self, setting: ModelSetting) -> Bool {
+  if @on is some(on) and not (on <= setting.date <= (@through else on)) { return false }
+  (@room else setting.room).equals_no_case_ascii(setting.room)
+    and (@judge else setting.judge).equals_no_case_ascii(setting.judge)
+}
+
+fn Asked.line(self) -> Text {
+  through = @through.map(last => " through {march(last)}") else ""
+  parts = [
+    @on.map(on => "{march(on)}{through}"),
+    @room.map(room => "room {room}"),
+    @judge.map(judge => "judge {judge}"),
+  ]
+  "For " + parts.filter_map(part => part).join(", ")
+}
+
+// The lines of a list, with one space between words. It looks at every day's calendar.
+fn model_list(listings: Listings, filed: [Filed], day: Int, asked: Asked) -> List<Text> {
+  var fitting = List<Text>(), moved = List<Text>()
+  for of in Case.all {
+    var last_fit: Int? = none
+    for earlier in max(listings.get(of).on, asked.since else 1)..=day {
+      if asked.is_met_by(model_setting(listings, filed, of, earlier)) { last_fit = earlier }
+    }
+
+    last = last_fit else continue
+    if last == day {
+      fitting.push(model_hearing(listings, of, known(filed, of, day)))
+      continue
+    }
+
+    (was, now) = (model_setting(listings, filed, of, last), model_setting(listings, filed, of, day))
+    by = filed.filter(order => order.of == of and order.day == last + 1)
+    moved.push(
+      "{march(was.date)} {of.label} {was.room} {was.judge} {january(last + 1)} "
+        + by.map(order => "{order.name}").join(", ")
+        + " {march(now.date)} {now.room} {now.judge}"
+    )
+  }
+
+  var lines: List<Text> = ["Hearing list as known on {january(day)}", asked.line(), ""]
+  if fitting.is_empty() {
+    lines.push("No hearings are on this list.")
+  } else {
+    lines.push("Date Case Room Judge Date from Room from Judge from")
+    lines.append(fitting.sorted())
+  }
+
+  if moved.is_empty() { return lines }
+  since = asked.since.map(first => " since {january(first)}") else ""
+  lines.append(["", "Moved off this list{since}", ""])
+  lines.push("Old date Case Old room Old judge Moved By Date Room Judge")
+  lines + moved.sorted()
+}
+
+fn printed_list(calendar: Calendar, day: Int, asked: Asked) -> Text {
+  render_list(calendar, january(day), Choices {
+    dates: asked.on.map(on => Dates { on: march(on), through: asked.through.map(march) }),
+    room: asked.room.map(room => Name(room)),
+    judge: asked.judge.map(judge => Name(judge)),
+    since: asked.since.map(january),
+  })
+}
+
+test "a list matches the model on every day, with or without the later entries" (
+  listings: Listings,
+  steps: List<Step>,
+  wanted: Case,
+  wanted_on: Day,
+  since: Day?,
+) {
+  filed = file_orders(listings, steps)
+  whole = calendars.parse(file_text(listings, filed, Case.all))
+  for day in (since else 1)..=5 {
+    cases = Case.all.filter(of => listings.get(of).on <= day)
+    so_far = calendars.parse(file_text(listings, filed.filter(order => order.day <= day), cases))
+    for asked in ways_to_ask(model_setting(listings, filed, wanted, wanted_on), since) {
+      list = printed_list(whole, day, asked)
+      expect list.lines().map(line => line.words().list().join(" "))
+        == model_list(listings, filed, day, asked)
+      expect list == printed_list(so_far, day, asked)
+    }
+  }
 }
