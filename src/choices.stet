@@ -23,16 +23,29 @@ pub fn Name.new(typed: Str) -> Name {
   Name { spelling, key: names.key(spelling) }
 }
 
-pub fn Choices.fit(self, setting: Setting) -> Bool {
-  @allow_date(setting.date.value)
-    and allows(@room, setting.room.value)
-    and allows(@judge, setting.judge.value)
+pub type Part = date | room | judge
+
+pub fn Choices.has(self, part: Part) -> Bool {
+  match part {
+    :date => @dates is not none
+    :room => @room is not none
+    :judge => @judge is not none
+  }
 }
 
-fn Choices.allow_date(self, date: Date) -> Bool {
+pub fn Choices.fit(self, setting: Setting) -> Bool {
+  @allow_date(setting.date.value)
+    and @allow_room(setting.room.value)
+    and @allow_judge(setting.judge.value)
+}
+
+pub fn Choices.allow_date(self, date: Date) -> Bool {
   dates = @dates else return true
   dates.on <= date <= (dates.through else dates.on)
 }
+
+pub fn Choices.allow_room(self, room: Str) -> Bool { allows(@room, room) }
+pub fn Choices.allow_judge(self, judge: Str) -> Bool { allows(@judge, judge) }
 
 fn allows(choice: Name?, written: Str) -> Bool {
   name = choice else return true

@@ -20,9 +20,12 @@ pub fn DaySet.is_empty(self) -> Bool { @edges.is_empty() }
 // The latest day up to `limit` on which a stretch begins, or that comes just after one.
 pub fn DaySet.last_edge(self, limit: Date) -> Date? { @edges.first_where(edge => edge <= limit) }
 
-pub fn DaySet.union(self, other: DaySet) -> DaySet { combine(self, other, :either) }
-pub fn DaySet.intersection(self, other: DaySet) -> DaySet { combine(self, other, :both) }
-pub fn DaySet.difference(self, other: DaySet) -> DaySet { combine(self, other, :only_first) }
+pub fn DaySet.union(take self, take other: DaySet) -> DaySet { combine(self, other, :either) }
+pub fn DaySet.intersection(take self, take other: DaySet) -> DaySet { combine(self, other, :both) }
+
+pub fn DaySet.difference(take self, take other: DaySet) -> DaySet {
+  combine(self, other, :only_first)
+}
 
 type Rule = either | both | only_first
 
@@ -34,27 +37,34 @@ fn Rule.keeps(self, in_first: Bool, in_second: Bool) -> Bool {
   }
 }
 
-fn combine(a: DaySet, b: DaySet, rule: Rule) -> DaySet {
-  var edges = List<Date>(), i = a.edges.size, j = b.edges.size
-  var in_a = false, in_b = false
-  while i > 0 or j > 0 {
-    is_a_next = j == 0 or (i > 0 and a.edges[i - 1] <= b.edges[j - 1])
-    day = if is_a_next { a.edges[i - 1] } else { b.edges[j - 1] }
-    was_kept = rule.keeps(in_a, in_b)
-    if is_a_next {
-      i -= 1
-      in_a = not in_a
+// Goes from the earliest edge only as far as both sets have any, so that adding a few early days to
+// a long set is quick.
+fn combine(take a: DaySet, take b: DaySet, rule: Rule) -> DaySet {
+  var first = take a.edges, second = take b.edges, passed = List<Date>()
+  var in_first = false, in_second = false
+  while first.last() is some(x) and second.last() is some(y) {
+    day = min(x, y)
+    was_kept = rule.keeps(in_first, in_second)
+    if x == day {
+      _ = first.pop()
+      in_first = not in_first
     }
 
-    if j > 0 and b.edges[j - 1] == day {
-      j -= 1
-      in_b = not in_b
+    if y == day {
+      _ = second.pop()
+      in_second = not in_second
     }
 
-    if rule.keeps(in_a, in_b) != was_kept { edges.push(day) }
+    if rule.keeps(in_first, in_second) != was_kept { passed.push(day) }
   }
 
-  edges.reverse()
+  // One set never changes again, so either all of the other's edges count, or none does.
+  is_kept = rule.keeps(in_first, in_second)
+  if rule.keeps(not in_first, in_second) == is_kept { first.clear() }
+  if rule.keeps(in_first, not in_second) == is_kept { second.clear() }
+  var edges = if first.is_empty() { second } else { first }
+  passed.reverse()
+  edges.append(passed)
   DaySet { edges }
 }
 
@@ -81,11 +91,10 @@ fn flatten(layers: [Layer]) -> Flattened {
     [] => Flattened { covered: empty(), yes: empty() }
     [only] => Flattened { covered: only.days, yes: if only.is_yes { only.days } else { empty() } }
     else => {
-      (low, high) = (flatten(layers[..layers.size / 2]), flatten(layers[layers.size / 2..]))
-      Flattened {
-        covered: high.covered.union(low.covered),
-        yes: high.yes.union(low.yes.difference(high.covered)),
-      }
+      low = flatten(layers[..layers.size / 2])
+      high = flatten(layers[layers.size / 2..])
+      yes = high.yes.union(low.yes.difference(high.covered))
+      Flattened { covered: high.covered.union(low.covered), yes }
     }
   }
 }

@@ -20,14 +20,18 @@ pub fn render_list(calendar: Calendar, as_of: Date, chosen: Choices) -> Text {
 
 fn list_tables(calendar: Calendar, as_of: Date, chosen: Choices) -> Tables {
   var fitting = List<Hearing>(), moved = List<MovedHearing>()
-  for hearing in take known_hearings(calendar, as_of) {
+  for _, docket in calendar.dockets {
+    if docket.listing.entered > as_of { continue }
+    setting = hearings.setting(docket.listing, docket.orders, as_of)
+    hearing = Hearing { case_name: docket.case_name, setting, docket }
     if chosen.fit(hearing.setting) {
       fitting.push(hearing)
-    } else if moves.last_move(hearing.docket, chosen, as_of) is some(move) {
+    } else if moves.last_move(docket, chosen, as_of) is some(move) {
       moved.push(MovedHearing { hearing, move })
     }
   }
 
+  fitting.sort_by(hearing => (hearing.setting.date.value, hearing.case_name))
   moved.sort_by(row => (row.move.old_setting.date.value, row.hearing.case_name))
   Tables { fitting, moved }
 }

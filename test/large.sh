@@ -13,6 +13,11 @@ awk 'BEGIN {
 "$PROGRAM" wide --as-of 2027-01-04 > out
 [ "$(grep -c '^2027-03-01  C[0-9]* *7  *Ames  *listing  *R  *listing$' out)" = 100000 ]
 
+# On a list, they have all moved off the day that they were adjourned to.
+"$PROGRAM" wide --as-of 2027-01-04 --on 2027-04-01 > out
+row='^2027-04-01  C[0-9]* *7  *Ames  *2027-01-04  V  *2027-03-01  7  *Ames$'
+[ "$(grep -c "$row" out)" = 100000 ]
+
 # The same cases, with an accent in each name, and every reference spelled another way.
 awk 'BEGIN {
   for (i = 0; i < 100000; i++) print "2027-01-01 | Peña " i " | listing | 2027-03-01 | 4 | Ames"
@@ -33,6 +38,29 @@ awk 'BEGIN {
 }' > chain
 "$PROGRAM" chain --as-of 2027-01-03 > out
 grep -q '^2027-04-01  C ' out
+
+# Lists of one case with 200,000 orders, which are spread over centuries. A pass over the orders for
+# each day would take minutes. The arguments are the i-th order's day and its action, in awk.
+long_docket() {
+  awk 'function date(n) {
+    return sprintf("%d-%02d-%02d", 2027 + int(n / 336), int(n / 28) % 12 + 1, n % 28 + 1)
+  }
+  BEGIN {
+    print "2027-01-01 | C | listing | 2027-03-01 | 4 | Ames"
+    print "2027-01-02 | C | 0 | judge | Bell"
+    print "2027-01-03 | C | 1 | room | 7"
+    for (i = 2; i < 200000; i++) print date(2 + '"$1"') " | C | " i " | " ('"$2"')
+  }' > docket
+  "$PROGRAM" docket --as-of 9999-12-31 --on 2027-03-01 --room 4 --judge Ames > out
+  grep -q '^2027-03-01  C  *4  *Ames  *2027-01-02  0 ' out
+}
+
+# A chain of cancellations, then one order that's vacated and restored again and again.
+long_docket 'i' '"vacate | " i - 1'
+long_docket 'i' '"vacate | " (i % 2 ? i - 1 : 1)'
+
+# The room and the judge each fit every other day, but never together.
+long_docket 'int(i / 2)' 'i % 2 ? "judge | " (i % 4 == 1 ? "Bell" : "Ames") : "room | " 4 + i % 4'
 
 # Every other line is bad. Each of those is reported, in order, and nothing is printed.
 awk 'BEGIN {
