@@ -17,8 +17,11 @@ pub data Dates { on: Date, through: Date? = none }
 
 // A room or a judge.
 pub type Name { pub readonly spelling: Text, key: names.Key }
+  claim @key == names.key_of(@spelling)
 
 pub fn Name.new(typed: Str) -> Name {
+  claim result.spelling == unicode.trim(typed)
+
   spelling = unicode.trim(typed)
   Name { spelling, key: names.key(spelling) }
 }
@@ -33,13 +36,32 @@ pub fn Choices.has(self, part: Part) -> Bool {
   }
 }
 
+pub spec fn is_among(date: Date, choice: Dates?) -> Bool {
+  Dates { on, through } = choice else return true
+  if through is some(last) { on <= date and date <= last } else { date == on }
+}
+
+pub spec fn is_named(written: Str, choice: Name?) -> Bool {
+  if choice is some(name) { names.are_same(written, name.spelling) } else { true }
+}
+
+pub spec fn Choices.are_met_by(self, setting: Setting) -> Bool {
+  is_among(setting.date.value, @dates)
+    and is_named(setting.room.value, @room)
+    and is_named(setting.judge.value, @judge)
+}
+
 pub fn Choices.fit(self, setting: Setting) -> Bool {
+  claim result == @are_met_by(setting)
+
   @allow_date(setting.date.value)
     and @allow_room(setting.room.value)
     and @allow_judge(setting.judge.value)
 }
 
 pub fn Choices.allow_date(self, date: Date) -> Bool {
+  claim result == is_among(date, @dates)
+
   dates = @dates else return true
   dates.on <= date <= (dates.through else dates.on)
 }
@@ -48,6 +70,8 @@ pub fn Choices.allow_room(self, room: Str) -> Bool { allows(@room, room) }
 pub fn Choices.allow_judge(self, judge: Str) -> Bool { allows(@judge, judge) }
 
 fn allows(choice: Name?, written: Str) -> Bool {
+  claim result == is_named(written, choice)
+
   name = choice else return true
   written == name.spelling or names.key(written) == name.key
 }

@@ -23,6 +23,10 @@ pub type Docket {
     if order.action is :adjourn(date) { date >= order.entered }
   }
 
+  // No order is dated before its listing, or before what it vacates.
+  claim every order in @orders { order.entered >= @listing.entered }
+  claim hearings.targets_are_no_later(@orders)
+
 pub type Refusal =
   | name_taken(Text)
   | before_listing(entered: Date)

@@ -28,6 +28,14 @@ pub spec fn targets_are_above(orders: [Order]) -> Bool {
   }
 }
 
+pub spec fn targets_are_no_later(orders: [Order]) -> Bool {
+  every order in orders {
+    if order.action is :vacate(target) {
+      target < orders.size and orders[target].entered <= order.entered
+    }
+  }
+}
+
 // An order is in force if it has been entered, and no order that's in force vacates it.
 pub spec fn is_in_force(orders: [Order], as_of: Date, at: Int) -> Bool {
   decreases orders.size - at
