@@ -6,6 +6,23 @@ data MovedHearing { hearing: Hearing, move: Move }
 data Tables { fitting: List<Hearing>, moved: List<MovedHearing> }
 
 pub fn render_list(calendar: Calendar, as_of: Date, chosen: Choices) -> Text {
+  // The page holds the rows of the two tables, and nothing else.
+  spec shown = list_tables(calendar, as_of, chosen)
+  spec heading =
+    "Hearing list as known on ".bytes + time.date_text(as_of) + "\n" + choices_line(chosen) + "\n"
+  spec start = if shown.fitting.is_empty() {
+    heading + "No hearings are on this list.\n"
+  } else {
+    heading + unicode.format_table(hearing_rows(shown.fitting), [])
+  }
+
+  claim if shown.moved.is_empty() {
+    result == start
+  } else {
+    result
+      == start + moved_heading(chosen.since) + unicode.format_table(moved_rows(shown.moved), [])
+  }
+
   Tables { fitting, moved } = list_tables(calendar, as_of, chosen)
   var page = "Hearing list as known on {as_of}\n{choices_line(chosen)}\n"
   page.add(
@@ -18,9 +35,78 @@ pub fn render_list(calendar: Calendar, as_of: Date, chosen: Choices) -> Text {
   page + "\n\n" + unicode.format_table(moved_rows(moved), [])
 }
 
+spec fn is_on_list(calendar: Calendar, as_of: Date, chosen: Choices, hearing: Hearing) -> Bool {
+  is_known_hearing(calendar, as_of, hearing) and chosen.are_met_by(hearing.setting)
+}
+
+spec fn has_moved_off(calendar: Calendar, as_of: Date, chosen: Choices, row: MovedHearing) -> Bool {
+  is_known_hearing(calendar, as_of, row.hearing)
+    and not chosen.are_met_by(row.hearing.setting)
+    and moves.is_last_move(row.hearing.docket, chosen, as_of, row.move)
+}
+
+spec fn moved_are_in_order(moved: [MovedHearing]) -> Bool {
+  every i, first in moved {
+    every j in i + 1..moved.size {
+      first.hearing.case_name != moved[j].hearing.case_name and moved_comes_before(first, moved[j])
+    }
+  }
+}
+
+spec fn moved_comes_before(a: MovedHearing, b: MovedHearing) -> Bool {
+  (x, y) = (a.move.old_setting.date.value, b.move.old_setting.date.value)
+  x < y or (x == y and a.hearing.case_name < b.hearing.case_name)
+}
+
+spec fn has_case(fitting: [Hearing], name: Str) -> Bool {
+  any hearing in fitting { hearing.case_name == name }
+}
+
+spec fn has_moved_case(moved: [MovedHearing], name: Str) -> Bool {
+  any row in moved { row.hearing.case_name == name }
+}
+
+spec fn ever_fitted(docket: Docket, chosen: Choices, as_of: Date) -> Bool {
+  any day: Date { day <= as_of and moves.fitted_on(docket, chosen, day) }
+}
+
 fn list_tables(calendar: Calendar, as_of: Date, chosen: Choices) -> Tables {
+  // Each row belongs in its table, and has its own case's setting.
+  claim every hearing in result.fitting { is_on_list(calendar, as_of, chosen, hearing) }
+  claim every row in result.moved { has_moved_off(calendar, as_of, chosen, row) }
+
+  // No hearing that fitted is left out.
+  claim every _, docket in calendar.dockets {
+    if ever_fitted(docket, chosen, as_of) {
+      has_case(result.fitting, docket.case_name) or has_moved_case(result.moved, docket.case_name)
+    }
+  }
+
+  // Each table is in order, and has no case twice.
+  claim are_in_order(result.fitting) and moved_are_in_order(result.moved)
+
   var fitting = List<Hearing>(), moved = List<MovedHearing>()
   for _, docket in calendar.dockets {
+    invariant every hearing in fitting { is_on_list(calendar, as_of, chosen, hearing) }
+    invariant every row in moved { has_moved_off(calendar, as_of, chosen, row) }
+    invariant every key, done in calendar.dockets {
+      if not _rest.has(key) and ever_fitted(done, chosen, as_of) {
+        has_case(fitting, done.case_name) or has_moved_case(moved, done.case_name)
+      }
+    }
+
+    invariant every hearing in fitting { not _rest.has(names.key_of(hearing.case_name)) }
+    invariant every row in moved { not _rest.has(names.key_of(row.hearing.case_name)) }
+    invariant every i, first in fitting {
+      every j, second in fitting { i == j or first.case_name != second.case_name }
+    }
+
+    invariant every i, first in moved {
+      every j, second in moved {
+        i == j or first.hearing.case_name != second.hearing.case_name
+      }
+    }
+
     if docket.listing.entered > as_of { continue }
     setting = hearings.setting(docket.listing, docket.orders, as_of)
     hearing = Hearing { case_name: docket.case_name, setting, docket }
@@ -50,10 +136,14 @@ fn choices_line(chosen: Choices) -> Text {
 }
 
 fn moved_rows(moved: [MovedHearing]) -> List<List<Text>> {
+  claim result == [moved_headings()] + moved.map(moved_cells)
+
   var rows: List<List<Text>> = [
     ["Old date", "Case", "Old room", "Old judge", "Moved", "By", "Date", "Room", "Judge"],
   ]
-  for row in moved {
+  for at, row in moved {
+    invariant rows == [moved_headings()] + moved[..at].map(moved_cells)
+
     MovedHearing { hearing, move } = row
     rows.push([
       "{move.old_setting.date.value}",
@@ -72,5 +162,7 @@ fn moved_rows(moved: [MovedHearing]) -> List<List<Text>> {
 }
 
 fn names_entered_on(orders: [Order], day: Date) -> Text {
+  claim result == names_of_day(orders, day).join(", ")
+
   orders.filter(order => order.entered == day).map(order => order.name).join(", ")
 }

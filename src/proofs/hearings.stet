@@ -189,3 +189,14 @@ proof fn as_if_left_out_from(
     as_if_left_out_from(before, after, without, as_of, target, start + 1)
   }
 }
+
+pub proof fn one_setting_is_right(
+  listing: Listing,
+  orders: [Order],
+  as_of: Date,
+  x: Setting,
+  y: Setting,
+) {
+  require is_right(listing, orders, as_of, x), is_right(listing, orders, as_of, y)
+  claim x == y
+}

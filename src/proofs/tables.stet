@@ -1,4 +1,4 @@
-// What each cell of the two tables holds.
+// What each cell of the tables holds.
 part of report
 
 spec fn hearing_headings() -> [[u8]] {
@@ -94,4 +94,32 @@ spec fn all_order_cells(known: [Hearing], as_of: Date) -> [[[u8]]] {
   last = known.last() else return []
   all_order_cells(known[..known.size - 1], as_of)
     + order_cells_above(last, as_of, last.docket.orders.size)
+}
+
+spec fn moved_heading(since: Date?) -> [u8] {
+  day = since else return "\nMoved off this list\n\n".bytes
+  "\nMoved off this list since ".bytes + time.date_text(day) + "\n\n"
+}
+
+spec fn moved_headings() -> [[u8]] {
+  ["Old date", "Case", "Old room", "Old judge", "Moved", "By", "Date", "Room", "Judge"]
+}
+
+spec fn names_of_day(orders: [Order], day: Date) -> [Text] {
+  orders.filter(order => order.entered == day).map(order => order.name)
+}
+
+spec fn moved_cells(row: MovedHearing) -> [[u8]] {
+  (was, now) = (row.move.old_setting, row.hearing.setting)
+  [
+    time.date_text(was.date.value),
+    row.hearing.case_name.bytes,
+    was.room.value.bytes,
+    was.judge.value.bytes,
+    time.date_text(row.move.day),
+    names_of_day(row.hearing.docket.orders, row.move.day).join(", "),
+    time.date_text(now.date.value),
+    now.room.value.bytes,
+    now.judge.value.bytes,
+  ]
 }
