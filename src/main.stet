@@ -5,6 +5,7 @@ import io
 import printf
 import system
 import time { Date }
+import unicode
 import ./calendars { Calendar }
 import ./choices { Choices, Dates, Name }
 import ./entries
@@ -43,8 +44,26 @@ Options is cli.Cli {
   since as "--since DAY"
 }
 
+spec fn is_as_typed(name: Name?, typed: TypedName?) -> Bool {
+  if typed is some(text) {
+    name is some(found) and found.spelling == unicode.trim(text)
+  } else {
+    name is none
+  }
+}
+
 // Returns none if the whole calendar is wanted.
 fn Options.chosen(self) -> Choices? {
+  claim (result is none) == (@on is none and @room is none and @judge is none)
+  claim if result is some(list) {
+    list.dates?.on == @on
+      and (if list.dates is some(dates) { dates.through == @through })
+      and is_as_typed(list.room, @room)
+      and is_as_typed(list.judge, @judge)
+      and list.since == @since
+      and (list.since else @as_of) <= @as_of
+  }
+
   if @on is none and @room is none and @judge is none { return none }
   Choices {
     dates: @on.map(on => Dates { on, through: @through }),
@@ -118,6 +137,12 @@ fn print_calendar(take file: List<u8>, as_of: Date, chosen: Choices?) -> u8 {
 }
 
 fn page(calendar: Calendar, as_of: Date, chosen: Choices?) -> Text {
+  claim if chosen is some(list) {
+    result == report.render_list(calendar, as_of, list)
+  } else {
+    result == report.render(calendar, as_of)
+  }
+
   list = chosen else return report.render(calendar, as_of)
   report.render_list(calendar, as_of, list)
 }

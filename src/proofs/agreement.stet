@@ -100,3 +100,71 @@ pub proof fn agreeing_orders_give_twin_settings(
   prove x.judge.value == y.judge.value
     and are_twin_sources(a, b, as_of, x.judge.source, y.judge.source)
 }
+
+pub proof fn agreement_holds_on_earlier_days(a: [Order], b: [Order], as_of: Date, day: Date) {
+  require agree(a, b, as_of), targets_are_no_later(a), day <= as_of
+  claim agree(a, b, day)
+
+  prove every i in 0..a.size {
+    every j in 0..b.size {
+      are_twins(a, b, day, i, j) == (are_twins(a, b, as_of, i, j) and a[i].entered <= day)
+    }
+  }
+}
+
+spec fn twin_source(a: [Order], b: [Order], as_of: Date, source: Size?) -> Size? {
+  order = try a.get(try source)
+  Size.of(try b.find_where(other => other.name == order.name and other.entered <= as_of))
+}
+
+// A setting that's right for one list has a twin that's right for the other.
+pub proof fn a_right_setting_has_a_twin(
+  listing: Listing,
+  a: [Order],
+  b: [Order],
+  as_of: Date,
+  x: Setting,
+) {
+  require agree(a, b, as_of), is_right(listing, a, as_of, x), b.size <= 1 << 56
+  claim any y: Setting {
+    is_right(listing, b, as_of, y) and are_twin_settings(a, b, as_of, x, y)
+  }
+
+  twins_are_in_force_alike(a, b, as_of, 0)
+  y = Setting {
+    date: Sourced { value: x.date.value, source: twin_source(a, b, as_of, x.date.source) },
+    room: Sourced { value: x.room.value, source: twin_source(a, b, as_of, x.room.source) },
+    judge: Sourced { value: x.judge.value, source: twin_source(a, b, as_of, x.judge.source) },
+  }
+
+  prove are_twin_settings(a, b, as_of, x, y)
+  prove is_right_date(listing, b, as_of, y.date)
+  prove is_right_room(listing, b, as_of, y.room)
+  prove is_right_judge(listing, b, as_of, y.judge)
+  prove is_right(listing, b, as_of, y)
+}
+
+pub proof fn agreeing_orders_have_the_same_names_on_a_day(
+  a: [Order],
+  b: [Order],
+  as_of: Date,
+  day: Date,
+  a_end: Size,
+  b_end: Size,
+) {
+  require agree(a, b, as_of), day <= as_of, a_end <= a.size, b_end <= b.size
+  require split_alike(a, b, as_of, a_end, b_end)
+  claim a[..a_end].filter(order => order.entered == day).map(order => order.name)
+    == b[..b_end].filter(order => order.entered == day).map(order => order.name)
+
+  decreases a_end + b_end
+
+  if a_end > 0 and a[a_end - 1].entered > as_of {
+    agreeing_orders_have_the_same_names_on_a_day(a, b, as_of, day, a_end - 1, b_end)
+  } else if b_end > 0 and b[b_end - 1].entered > as_of {
+    agreeing_orders_have_the_same_names_on_a_day(a, b, as_of, day, a_end, b_end - 1)
+  } else if a_end > 0 and b_end > 0 {
+    prove are_twins(a, b, as_of, a_end - 1, b_end - 1)
+    agreeing_orders_have_the_same_names_on_a_day(a, b, as_of, day, a_end - 1, b_end - 1)
+  }
+}

@@ -1,4 +1,4 @@
-// Rules that compare a list with the calendars.
+// Rules that compare a list with the calendars, or with another list.
 part of report
 
 // A hearing that fitted on any calendar that counts is in exactly one table, and any other is in
@@ -48,5 +48,199 @@ pub proof fn a_list_agrees_with_the_calendar(calendar: Calendar, as_of: Date, ch
         }
       }
     }
+  }
+}
+
+// Two valid files print the same list if they have the same entries up to `as_of`.
+pub proof fn later_entries_have_no_influence_on_a_list(
+  a: [u8],
+  b: [u8],
+  as_of: Date,
+  chosen: Choices,
+) {
+  spec (a_lines, b_lines) = (calendars.read_lines(a), calendars.read_lines(b))
+
+  require (chosen.since else as_of) <= as_of
+
+  claim if calendars.parse(a) returns x
+      and calendars.parse(b) returns y
+      and calendars.known_entries(a_lines, as_of) == calendars.known_entries(b_lines, as_of) {
+    render_list(x, as_of, chosen) == render_list(y, as_of, chosen)
+  } by {
+    if calendars.parse(a) returns x and calendars.parse(b) returns y {
+      prove calendars_agree(x, y, as_of) by {
+        prove every key: names.Key {
+          calendars.histories_agree(x.history(key), y.history(key), as_of)
+            and calendars.histories_agree(y.history(key), x.history(key), as_of)
+        } by {
+          calendars.the_same_known_entries_give_agreeing_histories(a_lines, b_lines, as_of, key)
+          calendars.the_same_known_entries_give_agreeing_histories(b_lines, a_lines, as_of, key)
+        }
+      }
+
+      agreeing_calendars_list_alike(x, y, as_of, chosen)
+    }
+  }
+}
+
+spec fn calendars_agree(a: Calendar, b: Calendar, as_of: Date) -> Bool {
+  every key: names.Key {
+    calendars.histories_agree(a.history(key), b.history(key), as_of)
+      and calendars.histories_agree(b.history(key), a.history(key), as_of)
+  }
+}
+
+proof fn agreeing_calendars_list_alike(a: Calendar, b: Calendar, as_of: Date, chosen: Choices) {
+  require calendars_agree(a, b, as_of), (chosen.since else as_of) <= as_of
+  claim render_list(a, as_of, chosen) == render_list(b, as_of, chosen)
+
+  (xs, ys) = (list_tables(a, as_of, chosen), list_tables(b, as_of, chosen))
+
+  // Each table has the same cases in both, and each case gives the same row.
+  cases_carry_over(a, b, as_of, chosen, xs, ys)
+  cases_carry_over(b, a, as_of, chosen, ys, xs)
+  prove every x in xs.fitting {
+    every y in ys.fitting {
+      if x.case_name == y.case_name { show_alike(x, y, as_of) }
+    }
+  } by {
+    a_case_shows_alike(x, y, as_of)
+  }
+
+  prove every x in xs.moved {
+    every y in ys.moved {
+      if x.hearing.case_name == y.hearing.case_name { moves_show_alike(x, y) }
+    }
+  } by {
+    a_move_shows_alike(a, b, as_of, chosen, x, y)
+  }
+
+  the_same_cases_give_the_same_tables(xs.fitting, ys.fitting, as_of)
+  the_same_moves_give_the_same_table(xs.moved, ys.moved)
+}
+
+// Whether each case is in the table that its calendars call for, and no other case is in either.
+spec fn hold_the_right_cases(
+  calendar: Calendar,
+  as_of: Date,
+  chosen: Choices,
+  tables: Tables,
+) -> Bool {
+  (every hearing in tables.fitting { is_on_list(calendar, as_of, chosen, hearing) })
+    and (every row in tables.moved { has_moved_off(calendar, as_of, chosen, row) })
+    and every _, docket in calendar.dockets {
+      if ever_fitted(docket, chosen, as_of) {
+        has_case(tables.fitting, docket.case_name) or has_moved_case(tables.moved, docket.case_name)
+      }
+    }
+}
+
+proof fn cases_carry_over(
+  a: Calendar,
+  b: Calendar,
+  as_of: Date,
+  chosen: Choices,
+  xs: Tables,
+  ys: Tables,
+) {
+  require calendars_agree(a, b, as_of), (chosen.since else as_of) <= as_of
+  require hold_the_right_cases(a, as_of, chosen, xs), hold_the_right_cases(b, as_of, chosen, ys)
+  claim every x in xs.fitting { has_case(ys.fitting, x.case_name) } by {
+    prove moves.fitted_as(x.docket, chosen, as_of, x.setting)
+    a_case_carries_over(a, b, as_of, chosen, x, ys, as_of)
+  }
+
+  claim every x in xs.moved { has_moved_case(ys.moved, x.hearing.case_name) } by {
+    prove every day: Date {
+      if day <= as_of and moves.fitted_as(x.hearing.docket, chosen, day, x.move.old_setting) {
+        has_moved_case(ys.moved, x.hearing.case_name)
+      }
+    } by {
+      a_case_carries_over(a, b, as_of, chosen, x.hearing, ys, day)
+    }
+  }
+}
+
+proof fn a_case_carries_over(
+  a: Calendar,
+  b: Calendar,
+  as_of: Date,
+  chosen: Choices,
+  x: Hearing,
+  ys: Tables,
+  day: Date,
+) {
+  require calendars_agree(a, b, as_of), hold_the_right_cases(b, as_of, chosen, ys)
+  require is_known_hearing(a, as_of, x), day <= as_of, moves.fitted_on(x.docket, chosen, day)
+  claim if chosen.are_met_by(x.setting) {
+    has_case(ys.fitting, x.case_name)
+  } else {
+    has_moved_case(ys.moved, x.case_name)
+  }
+
+  key = names.key_of(x.case_name)
+  prove calendars.histories_agree(a.history(key), b.history(key), as_of)
+    and calendars.histories_agree(b.history(key), a.history(key), as_of)
+  if b.dockets.get(key) is some(docket) {
+    moves.a_fit_carries_over(x.docket, docket, chosen, as_of, day)
+    prove ever_fitted(docket, chosen, as_of)
+    prove every y: Hearing {
+      if is_known_hearing(b, as_of, y) and y.case_name == x.case_name {
+        chosen.are_met_by(y.setting) == chosen.are_met_by(x.setting)
+      }
+    } by {
+      hearings.agreeing_orders_give_twin_settings(
+        docket.listing, x.docket.orders, docket.orders, as_of, x.setting, y.setting,
+      )
+    }
+  }
+}
+
+spec fn moves_show_alike(x: MovedHearing, y: MovedHearing) -> Bool {
+  x.move.old_setting.date.value == y.move.old_setting.date.value
+    and moved_cells(x) == moved_cells(y)
+}
+
+proof fn a_move_shows_alike(
+  a: Calendar,
+  b: Calendar,
+  as_of: Date,
+  chosen: Choices,
+  x: MovedHearing,
+  y: MovedHearing,
+) {
+  require calendars_agree(a, b, as_of), x.hearing.case_name == y.hearing.case_name
+  require has_moved_off(a, as_of, chosen, x), has_moved_off(b, as_of, chosen, y)
+  claim moves_show_alike(x, y)
+
+  key = names.key_of(x.hearing.case_name)
+  (p, q) = (x.hearing.docket, y.hearing.docket)
+  prove calendars.histories_agree(a.history(key), b.history(key), as_of)
+    and calendars.histories_agree(b.history(key), a.history(key), as_of)
+  moves.agreeing_dockets_move_alike(p, q, chosen, as_of, x.move, y.move)
+  hearings.agreeing_orders_give_twin_settings(
+    p.listing, p.orders, q.orders, as_of, x.hearing.setting, y.hearing.setting,
+  )
+  hearings.agreeing_orders_have_the_same_names_on_a_day(
+    p.orders, q.orders, as_of, x.move.day, p.orders.size, q.orders.size,
+  )
+  prove names_of_day(p.orders, x.move.day) == names_of_day(q.orders, x.move.day)
+}
+
+proof fn the_same_moves_give_the_same_table(xs: [MovedHearing], ys: [MovedHearing]) {
+  require moved_are_in_order(xs), moved_are_in_order(ys)
+  require every x in xs { has_moved_case(ys, x.hearing.case_name) }
+  require every y in ys { has_moved_case(xs, y.hearing.case_name) }
+  require every x in xs {
+    every y in ys {
+      if x.hearing.case_name == y.hearing.case_name { moves_show_alike(x, y) }
+    }
+  }
+
+  claim xs.map(moved_cells) == ys.map(moved_cells)
+
+  if xs.last() is some(x) and ys.last() is some(y) {
+    prove x.hearing.case_name == y.hearing.case_name
+    the_same_moves_give_the_same_table(xs[..xs.size - 1], ys[..ys.size - 1])
   }
 }

@@ -1,4 +1,5 @@
-// Why the layers of a part decide each day as that day's setting does.
+// Why the layers of a part decide each day as that day's setting does, and why later entries don't
+// change a move.
 part of moves
 
 spec fn part_fits(chosen: Choices, part: Part, setting: Setting) -> Bool {
@@ -108,5 +109,59 @@ proof fn the_source_decides(
     }
   } else {
     prove day_sets.decides(found, found[0], day) by { cases part }
+  }
+}
+
+pub spec fn dockets_agree(a: Docket, b: Docket, as_of: Date) -> Bool {
+  a.listing == b.listing
+    and hearings.agree(a.orders, b.orders, as_of)
+    and hearings.agree(b.orders, a.orders, as_of)
+}
+
+pub proof fn a_fit_carries_over(a: Docket, b: Docket, chosen: Choices, as_of: Date, day: Date) {
+  require dockets_agree(a, b, as_of), day <= as_of, fitted_on(a, chosen, day)
+  claim fitted_on(b, chosen, day)
+
+  hearings.agreement_holds_on_earlier_days(a.orders, b.orders, as_of, day)
+  prove every setting: Setting {
+    if fitted_as(a, chosen, day, setting) { fitted_on(b, chosen, day) }
+  } by {
+    hearings.a_right_setting_has_a_twin(a.listing, a.orders, b.orders, day, setting)
+  }
+}
+
+pub spec fn values(setting: Setting) -> (Date, Text, Text) {
+  (setting.date.value, setting.room.value, setting.judge.value)
+}
+
+pub proof fn agreeing_dockets_move_alike(
+  a: Docket,
+  b: Docket,
+  chosen: Choices,
+  as_of: Date,
+  x: Move,
+  y: Move,
+) {
+  require dockets_agree(a, b, as_of),
+    is_last_move(a, chosen, as_of, x),
+    is_last_move(b, chosen, as_of, y)
+  claim x.day == y.day and values(x.old_setting) == values(y.old_setting)
+
+  prove every day: Date {
+    if day <= as_of { fitted_on(a, chosen, day) == fitted_on(b, chosen, day) }
+  } by {
+    if fitted_on(a, chosen, day) { a_fit_carries_over(a, b, chosen, as_of, day) }
+    if fitted_on(b, chosen, day) { a_fit_carries_over(b, a, chosen, as_of, day) }
+  }
+
+  prove x.day == y.day
+  prove every day: Date {
+    if day_sets.is_day_before(day, x.day) { values(x.old_setting) == values(y.old_setting) }
+  } by {
+    prove fitted_as(a, chosen, day, x.old_setting) and fitted_as(b, chosen, day, y.old_setting)
+    hearings.agreement_holds_on_earlier_days(a.orders, b.orders, as_of, day)
+    hearings.agreeing_orders_give_twin_settings(
+      a.listing, a.orders, b.orders, day, x.old_setting, y.old_setting,
+    )
   }
 }

@@ -3,7 +3,12 @@ part of report
 
 // Two files are refused for the same lines, or else print the same bytes on every day, if they
 // differ only in how their orders spell those names.
-pub proof fn respelling_a_reference_changes_nothing(a: [u8], b: [u8], as_of: Date) {
+pub proof fn respelling_a_reference_changes_nothing(
+  a: [u8],
+  b: [u8],
+  as_of: Date,
+  chosen: Choices,
+) {
   spec (a_lines, b_lines) = (calendars.read_lines(a), calendars.read_lines(b))
 
   require calendars.are_respelled(a_lines, b_lines)
@@ -24,6 +29,24 @@ pub proof fn respelling_a_reference_changes_nothing(a: [u8], b: [u8], as_of: Dat
       }
 
       agreeing_calendars_print_alike(x, y, as_of)
+    }
+  }
+
+  claim if calendars.parse(a) returns x
+      and calendars.parse(b) returns y
+      and (chosen.since else as_of) <= as_of {
+    render_list(x, as_of, chosen) == render_list(y, as_of, chosen)
+  } by {
+    if calendars.parse(a) returns x and calendars.parse(b) returns y {
+      prove every key: names.Key {
+        x.history(key) == y.history(key)
+          and calendars.histories_agree(x.history(key), x.history(key), as_of)
+      } by {
+        calendars.respelled_lines_give_the_same_history(a_lines, b_lines, key)
+        calendars.the_same_known_entries_give_agreeing_histories(a_lines, a_lines, as_of, key)
+      }
+
+      agreeing_calendars_list_alike(x, y, as_of, chosen)
     }
   }
 }
