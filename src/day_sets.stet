@@ -27,7 +27,6 @@ pub fn from(first: Date, take except: DaySet = DaySet {}) -> DaySet {
     result.has(day) == (day >= first and not (old except).has(day))
   }
 
-  proof the_earliest_edge_is_inside(except.edges)
   var edges = take except.edges
   if edges.last() == first { _ = edges.pop() } else { edges.push(first) }
   DaySet { edges }

@@ -140,8 +140,9 @@ pub proof fn a_right_setting_has_a_twin(
   prove are_twin_settings(a, b, as_of, x, y)
   prove is_right_date(listing, b, as_of, y.date)
   prove is_right_room(listing, b, as_of, y.room)
+
+  // With the judge, all three parts are right.
   prove is_right_judge(listing, b, as_of, y.judge)
-  prove is_right(listing, b, as_of, y)
 }
 
 pub proof fn agreeing_orders_have_the_same_names_on_a_day(

@@ -30,13 +30,6 @@ proof fn inside_by_position(edges: [Date], day: Date, at: Int) {
   if edges.size > at { inside_by_position(edges[..edges.size - 1], day, at) }
 }
 
-proof fn the_earliest_edge_is_inside(edges: [Date]) {
-  require descend(edges)
-  claim if edges.last() is some(earliest) { is_inside(edges, earliest) }
-
-  if edges.last() is some(earliest) { inside_by_position(edges, earliest, edges.size - 1) }
-}
-
 proof fn an_edge_starts_a_run(edges: [Date], at: Int, limit: Date, day: Date) {
   require descend(edges), 0 <= at < edges.size, edges[at] <= limit
   require at == 0 or edges[at - 1] > limit
@@ -44,13 +37,8 @@ proof fn an_edge_starts_a_run(edges: [Date], at: Int, limit: Date, day: Date) {
   claim if is_day_before(day, edges[at]) { is_inside(edges, day) != is_inside(edges, limit) }
 
   inside_by_position(edges, limit, at)
-  if edges[at] <= day <= limit { inside_by_position(edges, day, at) }
   if is_day_before(day, edges[at]) {
-    time.epoch_day_is_monotonic(day, edges[at])
-    if at + 1 < edges.size {
-      time.epoch_day_is_monotonic(day, edges[at + 1])
-      time.epoch_day_is_monotonic(edges[at + 1], edges[at])
-    }
+    if at + 1 < edges.size { time.epoch_day_is_monotonic(day, edges[at + 1]) }
 
     inside_by_position(edges, day, at + 1)
   }

@@ -36,7 +36,6 @@ pub proof fn a_list_agrees_with_the_calendar(calendar: Calendar, as_of: Date, ch
       prove every hearing: Hearing {
         if is_known_hearing(calendar, as_of, hearing) { is_on_calendar(known, hearing) }
       } by {
-        prove any other in known { other.case_name == hearing.case_name }
         prove every other in known {
           if other.case_name == hearing.case_name {
             other.setting == hearing.setting and hearing_cells(other) == hearing_cells(hearing)
@@ -146,7 +145,6 @@ proof fn cases_carry_over(
   require calendars_agree(a, b, as_of), (chosen.since else as_of) <= as_of
   require hold_the_right_cases(a, as_of, chosen, xs), hold_the_right_cases(b, as_of, chosen, ys)
   claim every x in xs.fitting { has_case(ys.fitting, x.case_name) } by {
-    prove moves.fitted_as(x.docket, chosen, as_of, x.setting)
     a_case_carries_over(a, b, as_of, chosen, x, ys, as_of)
   }
 
@@ -224,7 +222,6 @@ proof fn a_move_shows_alike(
   hearings.agreeing_orders_have_the_same_names_on_a_day(
     p.orders, q.orders, as_of, x.move.day, p.orders.size, q.orders.size,
   )
-  prove names_of_day(p.orders, x.move.day) == names_of_day(q.orders, x.move.day)
 }
 
 proof fn the_same_moves_give_the_same_table(xs: [MovedHearing], ys: [MovedHearing]) {

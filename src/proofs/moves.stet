@@ -104,11 +104,9 @@ proof fn the_source_decides(
       if is_orders_layer(docket.orders, at, chosen, part, layer) {
         day_sets.decides(found, layer, day) and layer.is_yes == part_fits(chosen, part, setting)
       }
-    } by {
-      cases part
     }
   } else {
-    prove day_sets.decides(found, found[0], day) by { cases part }
+    prove day_sets.decides(found, found[0], day)
   }
 }
 
@@ -150,6 +148,7 @@ pub proof fn agreeing_dockets_move_alike(
   prove every day: Date {
     if day <= as_of { fitted_on(a, chosen, day) == fitted_on(b, chosen, day) }
   } by {
+    // A fit carries over in both directions.
     if fitted_on(a, chosen, day) { a_fit_carries_over(a, b, chosen, as_of, day) }
     if fitted_on(b, chosen, day) { a_fit_carries_over(b, a, chosen, as_of, day) }
   }
@@ -158,7 +157,6 @@ pub proof fn agreeing_dockets_move_alike(
   prove every day: Date {
     if day_sets.is_day_before(day, x.day) { values(x.old_setting) == values(y.old_setting) }
   } by {
-    prove fitted_as(a, chosen, day, x.old_setting) and fitted_as(b, chosen, day, y.old_setting)
     hearings.agreement_holds_on_earlier_days(a.orders, b.orders, as_of, day)
     hearings.agreeing_orders_give_twin_settings(
       a.listing, a.orders, b.orders, day, x.old_setting, y.old_setting,

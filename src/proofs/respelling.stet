@@ -38,6 +38,7 @@ pub proof fn respelling_a_reference_changes_nothing(
     render_list(x, as_of, chosen) == render_list(y, as_of, chosen)
   } by {
     if calendars.parse(a) returns x and calendars.parse(b) returns y {
+      // Each case has the very same history in both files, so the two agree.
       prove every key: names.Key {
         x.history(key) == y.history(key)
           and calendars.histories_agree(x.history(key), x.history(key), as_of)
