@@ -1,7 +1,8 @@
 # hearings
 
 Reads a court calendar with appended orders, and prints it as it was known on any date, showing
-which orders produced each hearing's date, room and judge.
+which orders produced each hearing's date, room and judge. It also prints the list for a day, a room
+or a judge, with the hearings that have moved off it.
 
     stet build -o tmp/hearings
     tmp/hearings examples/calendar.txt --as-of 2027-01-19
@@ -39,12 +40,52 @@ Give `-` as the file to read standard input.
 
 | Exit code | Meaning |
 |-|-|
-| 0 | The calendar was printed. |
-| 1 | The file has bad entries. Each is reported with its line number, and no calendar is printed. |
+| 0 | The calendar or the list was printed, even if it's empty. |
+| 1 | The file has bad entries. Each is reported with its line number, and no calendar or list is printed. |
 | 2 | The command line is wrong, or the file can't be read. |
-| 3 | The calendar couldn't be written. |
+| 3 | The calendar or the list couldn't be written. |
 | 101 | The help couldn't be written, or the program met a bug of its own. |
 | 141 | The output's reader went away, as `head` does. No error is printed. |
+
+## Lists
+
+    hearings FILE --as-of DATE [--on DAY [--through DAY]] [--room ROOM] [--judge JUDGE]
+        [--since DAY]
+
+Any of `--on`, `--room` and `--judge` prints a list in place of the calendar. A setting *fits* if it
+meets all of those at once. `--on` chooses one hearing date, or with `--through` a span that
+includes both ends. Rooms and judges match as [names](#names) do, so `INÉS RUIZ` finds `Inés Ruiz`.
+
+    tmp/hearings examples/calendar.txt --as-of 2027-01-20 --on 2027-02-08 --through 2027-02-19
+
+prints:
+
+    Hearing list as known on 2027-01-20
+    For 2027-02-08 through 2027-02-19
+
+    Date        Case  Room  Judge      Date from  Room from  Judge from
+    2027-02-15  CR-7  2     Inés Ruiz  listing    listing    O-3
+
+    Moved off this list
+
+    Old date    Case    Old room  Old judge  Moved       By   Date        Room  Judge
+    2027-02-10  CV-101  7         Ames       2027-01-20  O-5  2027-03-01  7     Ames
+
+The first table has the calendar's rows that fit as of DATE. The second has each hearing that
+doesn't, but did on an earlier day's calendar, since people may still turn up for it.
+
+- The old setting is that of the last day on which the hearing fitted, and `Moved` is the day after.
+  `By` names all of the case's orders that were entered on that `Moved` day. The last three columns
+  give DATE's setting. Rows are sorted by old date, and then by case.
+- A hearing that's back, or that moved within the choices, is in the first table alone.
+- A setting that was replaced on the day that it was entered was on no day's calendar, and doesn't
+  count. A backdated order counts from its own date.
+- If you've posted a list, give its day as `--since DAY`. Only that day's calendar and later ones
+  then count for moving off. The first table stays the same.
+
+These exit with 2, and name the option: `--through` without `--on` or before it, `--since` after
+DATE or with no list chosen, a bad date, a room or a judge that's empty or invisible, and any option
+that's given twice, including `--as-of`.
 
 ## The file
 
@@ -85,8 +126,8 @@ left out, they differ only in capitals, in spaces at either end, or in whether a
 one character or two. Everything else counts: `Peña` isn't `Pena`, and `CV 1` isn't `CV1`.
 
 An order finds its case, and `vacate` its target, under any spelling of the same name. The tables
-show a case as its listing spells it, and an order as its own line does. Rooms and judges are never
-compared, and are shown as they're written.
+show a case as its listing spells it, and an order as its own line does. A list finds rooms and
+judges by the same rule, and the tables show them as the file writes them.
 
 - **Letters that merely resemble each other stay different,** such as a Latin and a Cyrillic `C`, or
   `O` and `0`. So do a hyphen and a dash, and two kinds of space inside a name. A case can still be
@@ -117,13 +158,13 @@ Proved, for any file and any chosen day:
 - **Names.** No two cases, and no two orders of one case, have the same name. A case or a target is
   found under any spelling of its name, and keeps the spelling of its own line. Two files that
   differ only in how their orders spell those references are refused for the same lines, or else
-  print the same bytes. Telling which spellings are the same name is only tested.
+  print the same calendars and lists. Telling which spellings are the same name is only tested.
 - **Past days.** No accepted listing or adjournment is for a day before it was entered.
 - **Settings.** The date, room and judge follow the four rules above, and each is credited to the
   listing or the order that gave it.
-- **Later entries.** Two accepted files print the same bytes if they have the same entries up to the
-  chosen day, in the same sequence. Later listings and orders may stand anywhere in either. A later
-  entry that's bad still stops the calendar.
+- **Later entries.** Two accepted files print the same calendar and the same lists, byte for byte,
+  if they have the same entries up to the chosen day, in the same sequence. Later listings and
+  orders may stand anywhere in either. A later entry that's bad still stops them.
 - **Vacating.** Vacating an order of any kind gives the setting that the case would have if that
   order had never been entered. For an adjournment, no other order goes into or out of force, and
   the room and the judge stay.
@@ -137,8 +178,14 @@ Proved, for any file and any chosen day:
 - **Tables.** Each case that was listed by the chosen day has one row, in order of date and name,
   with its own setting and sources. Each of its orders entered by then has one row, with its action
   and status.
+- **Lists.** A hearing that fits on the chosen day has one row, in the first table. One that
+  doesn't, but fitted on an earlier calendar that counts, has one row, in the second. No other
+  hearing is in either. Each has the setting that the chosen day's calendar gives it, and in the
+  first table the same sources. A move's old setting, its day and its orders, and the order of the
+  rows, are as "Lists" describes.
 - **The command.** It opens the file that was named. Unless reading fails or the file is refused, it
-  prints those tables whole and exits with 0, or else the write failed and it exits with 3.
+  prints the whole calendar, or the whole list for the choices that were given, and exits with 0, or
+  else the write failed and it exits with 3.
 
 The proofs take Stet's libraries as given for reading the command line and the file, for dates,
 spaces and invisible characters, and for turning rows into aligned text. They say nothing of a run
@@ -147,17 +194,25 @@ a setting, they don't rule out a panic.
 
 Only tested:
 
-- Which spellings are the same name, including which are the word `listing`. The claims and the code
-  share one function for that.
+- Which spellings are the same name, of a case, an order, a room or a judge, including which are the
+  word `listing`. The claims and the code share one function for that.
+- The wording of a list's second line.
 - The text of each error, including that it shows the line number that was collected.
-- The alignment of the columns, and that no name can disturb a terminal from a table or an error.
+- The alignment of the columns, and that no name can disturb a terminal from a table, a list's
+  second line or an error.
 - Exit code 141, and 2 for a wrong command line.
 - That deleting all the entries after some day leaves a valid file valid.
 
 Two slow, separate models also check the program. One judges which lines of generated and damaged
-files are bad, and the other writes out the tables of generated files.
+files are bad, and the other writes out the calendars and lists of generated files.
 
 The whole file is held in memory. One with a million entries takes one or two seconds and 600 to
 950 MB. Each adjournment is checked against all of its own case's orders, so 1,000 adjournments of a
 single case take 0.01 seconds, 30,000 about three, and 60,000 about fifteen. Every row is padded to
 the longest name in its column, so one name of 5,000 letters among 100,000 cases takes 1 GB.
+
+A day's list from a million entries typically takes half a second, or under half as long as their
+calendar. It comes near the calendar's time if almost every hearing is on it, or if one case has
+most of the orders, and can then take up to about 15% longer. One contrived shape is far slower: a
+chain of cancellations on different days, each link of which is vacated again after the chain's end.
+With 15,000 links that takes 0.7 seconds, and with 50,000 about eight.

@@ -26,7 +26,7 @@ data Options {
   through: Date?,        // with --on, list those up to and including this day too
   room: TypedName?,      // list the hearings in this room
   judge: TypedName?,     // list the hearings before this judge
-  since: Date?,          // show only what has moved off the list since this day
+  since: Date?,          // leave out what had already moved off the list on this day
 }
   where through is none or on is not none, "--through needs --on",
     not (on is some(first) and through is some(last) and last < first), "--through is before --on",
