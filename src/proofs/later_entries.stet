@@ -126,5 +126,23 @@ proof fn twins_have_the_same_status(x: Hearing, y: Hearing, as_of: Date, i: Size
   claim status_cell(x, as_of, i) == status_cell(y, as_of, j)
 
   (p, q) = (lowest_cancellation(a, as_of, i, a.size), lowest_cancellation(b, as_of, j, b.size))
+
+  // Each cancellation has a twin that cancels too, so neither can be lower than the other's twin.
+  prove every by in 0..a.size {
+    every twin in 0..b.size {
+      if hearings.are_twins(a, b, as_of, by, twin) {
+        hearings.vacates(a[by], i) == hearings.vacates(b[twin], j)
+      }
+    }
+  }
+
+  prove if p >= 0 {
+    any twin in 0..=q { hearings.are_twins(a, b, as_of, p, twin) }
+  }
+
+  prove if q >= 0 {
+    any twin in 0..=p { hearings.are_twins(a, b, as_of, twin, q) }
+  }
+
   prove if p >= 0 or q >= 0 { hearings.are_twins(a, b, as_of, p, q) }
 }
