@@ -138,7 +138,11 @@ pub proof fn a_right_setting_has_a_twin(
   }
 
   prove are_twin_settings(a, b, as_of, x, y)
+
+  // The twin's date is right, since twins are in force alike.
   prove is_right_date(listing, b, as_of, y.date)
+
+  // So is the room.
   prove is_right_room(listing, b, as_of, y.room)
 
   // With the judge, all three parts are right.

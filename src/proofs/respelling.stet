@@ -42,9 +42,6 @@ pub proof fn respelling_a_reference_changes_nothing(
       prove every key: names.Key {
         x.history(key) == y.history(key)
           and calendars.histories_agree(x.history(key), x.history(key), as_of)
-      } by {
-        calendars.respelled_lines_give_the_same_history(a_lines, b_lines, key)
-        calendars.the_same_known_entries_give_agreeing_histories(a_lines, a_lines, as_of, key)
       }
 
       agreeing_calendars_list_alike(x, y, as_of, chosen)
