@@ -1,10 +1,14 @@
 # Notes
 
 ## Open questions about the spec
-None.
+- What should `--case` do for a case whose listing was entered after the chosen date? Its ticket
+  refuses only a case that isn't "in the file", which suggests an empty calendar for this one. But a
+  later entry would then decide whether a calendar is shown, and how its second line is spelled,
+  against rule 1. So rule 1 is kept: the lookup exits with 2 and "no case is named …", just as it
+  would have on that date.
 
 ## Rules that must always hold
-1. Nothing entered after the chosen date influences the calendar shown.
+1. Nothing entered after the chosen date influences the calendar shown, whole or for one case.
 2. A hearing's date, room and judge are those that the orders in force give, or else the listing's,
    and the calendar names the order that gave each.
 3. Vacating an adjournment undoes only that order, so other changes survive.
@@ -21,6 +25,9 @@ None.
 11. A list never disagrees with the calendar of the same date about a hearing's setting or its
     sources.
 12. Nothing entered after the chosen date influences a list.
+13. A lookup shows exactly the rows that the whole calendar of the same date has for that case, cell
+    for cell, and no other case's.
+14. Every spelling of the same name prints the same calendar in a lookup.
 
 ## Other rules that a user would notice
 - Hearings are sorted by date, and then by the bytes of the case's name as its listing spells it.
@@ -35,14 +42,15 @@ None.
 - A listing is known from its entry date, so a new case doesn't change earlier days' calendars.
 - A backdated order counts from its own date, so it changes what's printed for the days since then.
 - An entry date far in the future is accepted, since the answer mustn't depend on today's date.
-- A bad entry stops the calendar or a list, whatever date is chosen and whichever case it's about.
+- A bad entry stops the calendar, a list or a lookup, whatever date is chosen and whichever case
+  it's about.
 - A bad line is left out while the rest is checked, so lines that rely on it are reported too. It
   has to be corrected where it stands, since no appended order can mend it.
 - A byte-order mark, CR LF line endings and a last line with no ending are accepted, since clerks'
   editors save files that way.
 - A tab or another character in a name that could disturb a terminal is printed as U+FFFD, in the
-  tables, in a list's second line and in errors. All but the errors leave out the invisible
-  direction marks U+200E, U+200F and U+061C.
+  tables, in the second line of a list or a lookup, and in errors. All but the errors leave out the
+  invisible direction marks U+200E, U+200F and U+061C.
 - A list's `--through` may be the same day as its `--on`, and its second line then gives both.
 - `--since` may be the chosen date itself, and then nothing has moved off.
 - A room or a judge that the file never names isn't an error. Its list is empty.
