@@ -1,5 +1,6 @@
 // hearings FILE --as-of DATE [--on DAY [--through DAY]] [--room ROOM] [--judge JUDGE]
 //   [--since DAY]
+// hearings FILE --as-of DATE --case CASE
 import cli
 import io
 import printf
@@ -13,22 +14,26 @@ import ./report
 
 const exit_bad_entries: u8 = 1
 const exit_unreadable: u8 = 2
+const exit_unknown_case: u8 = 2
 const exit_output_lost: u8 = 3
 
 type TypedName = Text where not entries.looks_empty(it), "can't be empty or invisible"
 
 // Prints a court's hearing calendar as it was known on a date. Any of --on, --room and --judge
-// prints a list of the hearings that fit them all instead.
+// prints a list of the hearings that fit them all instead, and --case prints one case alone.
 data Options {
-  file: cli.FileOrDash,  // the calendar file, or - for standard input
-  as_of: Date,           // leave out what was entered after this day (YYYY-MM-DD)
-  on: Date?,             // list the hearings that are set for this day
-  through: Date?,        // with --on, list those up to and including this day too
-  room: TypedName?,      // list the hearings in this room
-  judge: TypedName?,     // list the hearings before this judge
-  since: Date?,          // leave out what had already moved off the list on this day
+  file: cli.FileOrDash,   // the calendar file, or - for standard input
+  as_of: Date,            // leave out what was entered after this day (YYYY-MM-DD)
+  on: Date?,              // list the hearings that are set for this day
+  through: Date?,         // with --on, list those up to and including this day too
+  room: TypedName?,       // list the hearings in this room
+  judge: TypedName?,      // list the hearings before this judge
+  since: Date?,           // leave out what had already moved off the list on this day
+  case_name: TypedName?,  // print the calendar with this case alone
 }
-  where through is none or on is not none, "--through needs --on",
+  where case_name is none or (on is none and room is none and judge is none),
+    "--case can't be used with --on, --room or --judge",
+    through is none or on is not none, "--through needs --on",
     not (on is some(first) and through is some(last) and last < first), "--through is before --on",
     (since else as_of) <= as_of, "--since is after --as-of",
     since is none or on is not none or room is not none or judge is not none,
@@ -41,8 +46,14 @@ Options is cli.Cli {
   through as "--through DAY",
   room as "--room ROOM",
   judge as "--judge JUDGE",
-  since as "--since DAY"
+  since as "--since DAY",
+  case_name as "--case CASE"
 }
+
+// What the command line asks to have printed.
+type View = whole | list(Choices) | lookup(case_name: Text)
+
+data UnknownCase { name: Text }
 
 spec fn is_as_typed(name: Name?, typed: TypedName?) -> Bool {
   if typed is some(text) {
@@ -52,10 +63,11 @@ spec fn is_as_typed(name: Name?, typed: TypedName?) -> Bool {
   }
 }
 
-// Returns none if the whole calendar is wanted.
-fn Options.chosen(self) -> Choices? {
-  claim (result is none) == (@on is none and @room is none and @judge is none)
-  claim if result is some(list) {
+fn Options.view(self) -> View {
+  claim (result is :list(_)) == (@on is not none or @room is not none or @judge is not none)
+  claim (result is :lookup(_)) == (@case_name is not none)
+  claim if result is :lookup(name) { @case_name is some(typed) and name == unicode.trim(typed) }
+  claim if result is :list(list) {
     list.dates?.on == @on
       and (if list.dates is some(dates) { dates.through == @through })
       and is_as_typed(list.room, @room)
@@ -64,13 +76,14 @@ fn Options.chosen(self) -> Choices? {
       and (list.since else @as_of) <= @as_of
   }
 
-  if @on is none and @room is none and @judge is none { return none }
-  Choices {
+  if @case_name is some(typed) { return :lookup(unicode.trim(typed)) }
+  if @on is none and @room is none and @judge is none { return :whole }
+  :list(Choices {
     dates: @on.map(on => Dates { on, through: @through }),
     room: @room.map(room => Name(room)),
     judge: @judge.map(judge => Name(judge)),
     since: @since,
-  }
+  })
 }
 
 fn main() -> u8 {
@@ -80,11 +93,9 @@ fn main() -> u8 {
   }
 
   // All of the file is used, on the day and with the choices that were asked for.
-  claim before print_calendar(file, day, chosen) {
+  claim before print_calendar(file, day, view) {
     (any io.Reader.read_all returned contents { file == contents })
-      and any cli.read<Options> returned options {
-        day == options.as_of and chosen == options.chosen()
-      }
+      and any cli.read<Options> returned options { day == options.as_of and view == options.view() }
   }
 
   // Only a bad command line or a failed read keeps it from being used.
@@ -102,20 +113,24 @@ fn main() -> u8 {
     return io.report(exit_unreadable, "hearings: {e}")
   }
 
-  print_calendar(file, options.as_of, options.chosen())
+  print_calendar(file, options.as_of, options.view())
 }
 
 // Returns the exit code.
-fn print_calendar(take file: List<u8>, as_of: Date, chosen: Choices?) -> u8 {
+fn print_calendar(take file: List<u8>, as_of: Date, view: View) -> u8 {
   // A refused file gets an error for each mistake, and no calendar.
   claim if calendars.parse(file) fails rejected {
     result == 1 and io.printed() == "" and Log.line.calls.size == rejected.mistakes.size
   }
 
-  // Any other gets its whole calendar or list, unless the output is lost.
-  claim if calendars.parse(file) returns calendar {
-    (result == 0 and io.printed() == page(calendar, as_of, chosen).bytes)
-      or (result == 3 and io.with_stdout failed _)
+  // Any other gets the whole page that was asked for, unless the output is lost.
+  claim if calendars.parse(file) returns calendar and page(calendar, as_of, view) returns text {
+    (result == 0 and io.printed() == text.bytes) or (result == 3 and io.with_stdout failed _)
+  }
+
+  // A lookup of an unknown case has no page, and gets an error.
+  claim if calendars.parse(file) returns calendar and page(calendar, as_of, view) fails _ {
+    result == 2 and io.printed() == "" and Log.line.calls.size == 1
   }
 
   // A local is freed after its last use, so the file is gone before the tables are built.
@@ -129,20 +144,32 @@ fn print_calendar(take file: List<u8>, as_of: Date, chosen: Choices?) -> u8 {
     return exit_bad_entries
   }
 
-  io.with_stdout(add => add(page(calendar, as_of, chosen))) catch e {
+  text = page(calendar, as_of, view) catch unknown {
+    name = system.unquoted_line(printf.replace_control_chars(unknown.name))
+    return io.report(exit_unknown_case, "hearings: --case: no case is named {name}")
+  }
+
+  io.with_stdout(add => add(text)) catch e {
     return io.report(exit_output_lost, "hearings: the output is incomplete: {e}")
   }
 
   0
 }
 
-fn page(calendar: Calendar, as_of: Date, chosen: Choices?) -> Text {
-  claim if chosen is some(list) {
-    result == report.render_list(calendar, as_of, list)
-  } else {
-    result == report.render(calendar, as_of)
+fn page(calendar: Calendar, as_of: Date, view: View) -> Text {
+  claim match view {
+    :whole => succeeds and result == report.render(calendar, as_of)
+    :list(chosen) => succeeds and result == report.render_list(calendar, as_of, chosen)
+    :lookup(name) => if report.render_case(calendar, as_of, name) is some(text) {
+      succeeds and result == text
+    } else {
+      fails UnknownCase(unknown) and unknown.name == name
+    }
   }
 
-  list = chosen else return report.render(calendar, as_of)
-  report.render_list(calendar, as_of, list)
+  match view {
+    :whole => report.render(calendar, as_of)
+    :list(chosen) => report.render_list(calendar, as_of, chosen)
+    :lookup(name) => report.render_case(calendar, as_of, name) else fail UnknownCase { name }
+  }
 }

@@ -441,6 +441,15 @@ test "a wrong choice exits with 2, and its option is named" with scenarios {
     ("--on 2027-02-10 --through 2027-02-11 --through 2027-02-12", "--through was given twice"),
     ("--room 4 --room=7", "--room was given twice"),
     ("--judge Ames --judge Bell", "--judge was given twice"),
+    ("--case ''", "--case: can't be empty or invisible"),
+    ("--case ' '", "--case: can't be empty or invisible"),
+    ("--case '\u{200b} \u{200e}'", "--case: can't be empty or invisible"),
+    ("--case CV-1 --case=CV-1", "--case was given twice"),
+    ("--case CV-1 --on 2027-02-10", "--case can't be used with --on, --room or --judge"),
+    ("--room 4 --case CV-1", "--case can't be used with --on, --room or --judge"),
+    ("--case CV-1 --judge Ames", "--case can't be used with --on, --room or --judge"),
+    ("--case CV-1 --through 2027-02-10", "--through needs --on"),
+    ("--case CV-1 --since 2027-01-10", "--since needs --on, --room or --judge"),
   )
   with_tool(() => {
     refused = run_command("- --as-of 2027-01-19 {arguments}", input: two_days)
@@ -590,5 +599,134 @@ test "a hearing can move off on the second day that there is, or on the last" wi
   with_tool(() => {
     expect run_command("- --as-of 9999-12-31 --room 4 --since {since}", input: input).stdout
       .ends_with("9999-12-31  A     4         Ames       {day}  O-1  9999-12-31  7     Ames\n")
+  })
+}
+
+const similar_names = """
+  2027-01-04 | CV-1 | listing | 2027-02-10 | 4 | Ames
+  2027-01-04 | CV-10 | listing | 2027-02-08 | Annex 12 | Lindqvist
+  2027-01-05 | Peña v. Roe | listing | 2027-02-15 | 2 | Bell
+  2027-01-08 | CV-1 | O-1 | adjourn | 2027-03-01
+  2027-01-08 | CV-10 | O-1 | judge | Inés Ruiz
+  2027-01-11 | cv-1 | O-2 | room | 7
+  2027-01-12 | CV-1 | O-3 | room | 9
+  2027-01-14 | CV-1 | O-4 | vacate | O-1
+  2027-01-20 | CV-1 | O-5 | vacate | O-4
+  """
+
+fn look_up(name: Str, as_of: Str, input: Str = similar_names) -> CommandResult {
+  run_command("- --as-of {as_of} --case '{name}'", input: input)
+}
+
+fn not_finding(name: Str) -> CommandResult {
+  CommandResult { exit_code: 2, stderr: "hearings: --case: no case is named {name}\n" }
+}
+
+test "a lookup has one case's rows, aligned to those alone" with scenarios {
+  with_tool(() => {
+    expect look_up("CV-1", "2027-01-19") == printing("""
+      Hearing calendar as known on 2027-01-19
+      For case CV-1
+
+      Date        Case  Room  Judge  Date from  Room from  Judge from
+      2027-02-10  CV-1  9     Ames   listing    O-3        listing
+
+      Case  Order  Entered     Action                 Status
+      CV-1  O-1    2027-01-08  adjourn to 2027-03-01  vacated by O-4
+      CV-1  O-2    2027-01-11  room 7                 superseded
+      CV-1  O-3    2027-01-12  room 9                 in force
+      CV-1  O-4    2027-01-14  vacate O-1             in force
+      """)
+    expect look_up("CV-10", "2027-01-19") == printing("""
+      Hearing calendar as known on 2027-01-19
+      For case CV-10
+
+      Date        Case   Room      Judge      Date from  Room from  Judge from
+      2027-02-08  CV-10  Annex 12  Inés Ruiz  listing    listing    O-1
+
+      Case   Order  Entered     Action           Status
+      CV-10  O-1    2027-01-08  judge Inés Ruiz  in force
+      """)
+  })
+}
+
+test "a lookup spells its case as the listing does" with scenarios {
+  with_tool(() => {
+    expect look_up("cv-1", "2027-01-20") == printing("""
+      Hearing calendar as known on 2027-01-20
+      For case CV-1
+
+      Date        Case  Room  Judge  Date from  Room from  Judge from
+      2027-03-01  CV-1  9     Ames   O-1        O-3        listing
+
+      Case  Order  Entered     Action                 Status
+      CV-1  O-1    2027-01-08  adjourn to 2027-03-01  in force
+      CV-1  O-2    2027-01-11  room 7                 superseded
+      CV-1  O-3    2027-01-12  room 9                 in force
+      CV-1  O-4    2027-01-14  vacate O-1             vacated by O-5
+      CV-1  O-5    2027-01-20  vacate O-4             in force
+      """)
+  })
+}
+
+test "any spelling looks up a case, and with no orders there's no table of them" with scenarios {
+  with_tool(() => {
+    for name in [" PEÑA V. ROE ", "pen\u{303}a v. roe", "\u{200b} Peña v. Roe\u{a0}\u{200e}"] {
+      expect look_up(name, "2027-01-19") == printing("""
+        Hearing calendar as known on 2027-01-19
+        For case Peña v. Roe
+
+        Date        Case         Room  Judge  Date from  Room from  Judge from
+        2027-02-15  Peña v. Roe  2     Bell   listing    listing    listing
+        """)
+    }
+  })
+}
+
+test "a mistyped case, or part of a name, exits with 2" with scenarios {
+  with_tool(() => {
+    for name in ["Pena v. Roe", "CV-99", "CV-", "Peña", "O-1"] {
+      expect look_up(name, "2027-01-19") == not_finding(name)
+    }
+
+    expect look_up(" cv-99\u{a0}", "2027-01-19") == not_finding("cv-99")
+    expect look_up("CV-1", "2027-01-19", "") == not_finding("CV-1")
+  })
+}
+
+test "a case can't be looked up before the day that its listing was entered" with scenarios {
+  with_tool(() => {
+    expect look_up("PEÑA V. ROE", "2027-01-04") == not_finding("PEÑA V. ROE")
+    expect look_up("PEÑA V. ROE", "2027-01-05").exit_code == 0
+  })
+}
+
+test "a bad entry stops a lookup, even of another case or a mistyped one" with scenarios {
+  input = "{similar_names}\n2027-01-15 | CV-10 | O-2 | vacate | O-9\n"
+  with_tool(() => {
+    for name in ["CV-1", "CV-99"] {
+      expect look_up(name, "2027-01-19", input)
+        == refusing(`line 10: this case has no valid order "O-9" above this line`)
+    }
+  })
+}
+
+test "a name can't disturb a terminal from a lookup or its error" with scenarios {
+  input = "2027-01-04 | C?1\u{200e} | listing | 2027-03-01 | 4 | Ames"
+  expected = """
+    Hearing calendar as known on 2027-01-09
+    For case C\u{fffd}1
+
+    Date        Case  Room  Judge  Date from  Room from  Judge from
+    2027-03-01  C\u{fffd}1   4     Ames   listing    listing    listing
+    """
+  with_tool(() => {
+    for char in disturbing {
+      expect look_up("c{char}1", "2027-01-09", input.replace("?", "{char}")) == printing(expected)
+    }
+
+    for char in disturbing + ['\n', '\u{1b}', '\u{200e}'] {
+      expect look_up("\tC{char}2 ", "2027-01-09") == not_finding("C\u{fffd}2")
+    }
   })
 }

@@ -1,5 +1,5 @@
 // Lays out the calendar as it was known on a date.
-part lists, proofs/tables, proofs/lists, proofs/later_entries, proofs/respelling
+part lists, lookups, proofs/tables, proofs/lists, proofs/later_entries, proofs/respelling
 
 import time { Date }
 import unicode
