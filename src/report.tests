@@ -1,5 +1,5 @@
-// Compares the whole printed calendar, and each list, with a slow model, which calls none of the
-// program's code.
+// Compares the whole printed calendar, and each list and lookup, with a slow model, which calls
+// none of the program's code.
 import tasks
 import ./choices { Name }
 import ./helpers { Spelling, january, march }
@@ -299,6 +299,36 @@ test "a list matches the model on every day, with or without the later entries" 
       expect list.lines().map(line => line.words().list().join(" "))
         == model_list(listings, filed, day, asked)
       expect list == printed_list(so_far, day, asked)
+    }
+  }
+}
+
+// The lines of a lookup, with one space between words. They're cut out of the whole calendar.
+fn model_lookup(listings: Listings, filed: [Filed], day: Int, of: Case) -> List<Text>? {
+  whole = model(listings, filed, day)
+  hearing = try whole.first_where(line => line.words().get(1) == of.label)
+  orders = whole.filter(line => line.words().first() == of.label)
+  lines: List<Text> = [whole[0], "For case {of.label}", "", whole[2], hearing]
+  if orders.is_empty() { return lines }
+  lines + ["", "Case Order Entered Action Status"] + orders
+}
+
+test "a lookup matches the model on every day, in any spelling, with or without the later entries" (
+  listings: Listings,
+  steps: List<Step>,
+  spelling: Spelling,
+) {
+  filed = file_orders(listings, steps)
+  whole = calendars.parse(file_text(listings, filed, Case.all))
+  for day in 1..=5 {
+    cases = Case.all.filter(of => listings.get(of).on <= day)
+    so_far = calendars.parse(file_text(listings, filed.filter(order => order.day <= day), cases))
+    for of in Case.all {
+      page = render_case(whole, january(day), of.label)
+      expect page.map(text => text.lines().map(line => line.words().list().join(" ")))
+        == model_lookup(listings, filed, day, of)
+      expect page == render_case(whole, january(day), spelling.apply(of.label))
+      expect page == render_case(so_far, january(day), of.label)
     }
   }
 }

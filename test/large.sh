@@ -18,6 +18,22 @@ awk 'BEGIN {
 row='^2027-04-01  C[0-9]* *7  *Ames  *2027-01-04  V  *2027-03-01  7  *Ames$'
 [ "$(grep -c "$row" out)" = 100000 ]
 
+# A lookup has one of them, and none of those whose names begin with its own.
+"$PROGRAM" wide --as-of 2027-01-04 --case c1 > out
+cat > expected <<'END'
+Hearing calendar as known on 2027-01-04
+For case C1
+
+Date        Case  Room  Judge  Date from  Room from  Judge from
+2027-03-01  C1    7     Ames   listing    R          listing
+
+Case  Order  Entered     Action                 Status
+C1    A      2027-01-02  adjourn to 2027-04-01  vacated by V
+C1    R      2027-01-03  room 7                 in force
+C1    V      2027-01-04  vacate A               in force
+END
+cmp out expected
+
 # The same cases, with an accent in each name, and every reference spelled another way.
 awk 'BEGIN {
   for (i = 0; i < 100000; i++) print "2027-01-01 | Peña " i " | listing | 2027-03-01 | 4 | Ames"
@@ -38,6 +54,10 @@ awk 'BEGIN {
 }' > chain
 "$PROGRAM" chain --as-of 2027-01-03 > out
 grep -q '^2027-04-01  C ' out
+
+# A lookup of the only case is the whole calendar, with one more line.
+"$PROGRAM" chain --as-of 2027-01-03 --case c > lookup
+sed 2d lookup | cmp - out
 
 # Lists of one case with 200,000 orders, which are spread over centuries. A pass over the orders for
 # each day would take minutes. The arguments are the i-th order's day and its action, in awk.
