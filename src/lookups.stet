@@ -3,6 +3,22 @@ part of report
 
 // Returns none if no case of that name was listed by `as_of`.
 pub fn render_case(calendar: Calendar, as_of: Date, name: Str) -> Text? {
+  // The page holds the rows of the hearing that was found and its orders, and nothing else.
+  claim if find_hearing(calendar, as_of, name) is some(found) {
+    heading = "Hearing calendar as known on ".bytes + time.date_text(as_of) + "\n"
+    start =
+      heading + case_line(found.case_name) + "\n" + unicode.format_table(hearing_rows([found]), [])
+    orders_part = unicode.format_table(order_rows([found], as_of), [])
+    result is some(page)
+      and if all_order_cells([found], as_of).is_empty() {
+        page == start
+      } else {
+        page == start + "\n" + orders_part
+      }
+  } else {
+    result is none
+  }
+
   hearing = try find_hearing(calendar, as_of, name)
   title = "Hearing calendar as known on {as_of}\n{case_line(hearing.case_name)}\n"
   shown = [hearing]
@@ -10,6 +26,11 @@ pub fn render_case(calendar: Calendar, as_of: Date, name: Str) -> Text? {
 }
 
 fn find_hearing(calendar: Calendar, as_of: Date, name: Str) -> Hearing? {
+  claim (result is not none) == calendars.is_listed_by(calendar.history(names.key_of(name)), as_of)
+  claim if result is some(hearing) {
+    names.are_same(hearing.case_name, name) and is_known_hearing(calendar, as_of, hearing)
+  }
+
   docket = try calendar.dockets.get(names.key(name))
 
   // A later listing mustn't influence the answer, even by showing that its case exists.

@@ -1,5 +1,11 @@
 // Lays out the calendar as it was known on a date.
-part lists, lookups, proofs/tables, proofs/lists, proofs/later_entries, proofs/respelling
+part lists
+part lookups
+part proofs/tables
+part proofs/lists
+part proofs/lookups
+part proofs/later_entries
+part proofs/respelling
 
 import time { Date }
 import unicode

@@ -1,0 +1,82 @@
+// Rules that compare a lookup with the whole calendar, or with another lookup.
+part of report
+
+// The rows of a table that have this case's name in the given column.
+spec fn rows_of(rows: [[[u8]]], column: Size, case_name: Str) -> [[[u8]]] {
+  rows.filter(row => column < row.size and row[column] == case_name.bytes)
+}
+
+// A lookup has just the whole calendar's rows for the case of that name, in both tables. It finds
+// nothing only if the calendar has no such case.
+pub proof fn a_lookup_agrees_with_the_calendar(calendar: Calendar, as_of: Date, name: Str) {
+  claim if known_hearings(calendar, as_of) returns known
+      and find_hearing(calendar, as_of, name) returns answer {
+    if answer is some(found) {
+      names.are_same(found.case_name, name)
+        and [hearing_cells(found)] == rows_of(known.map(hearing_cells), 1, found.case_name)
+        and all_order_cells([found], as_of)
+          == rows_of(all_order_cells(known, as_of), 0, found.case_name)
+    } else {
+      every hearing in known { not names.are_same(hearing.case_name, name) }
+    }
+  } by {
+    if known_hearings(calendar, as_of) returns known
+        and find_hearing(calendar, as_of, name) returns answer
+        and answer is some(found) {
+      prove every hearing in known {
+        if hearing.case_name == found.case_name { show_alike(hearing, found, as_of) }
+      } by {
+        hearings.one_setting_is_right(
+          found.docket.listing, found.docket.orders, as_of, hearing.setting, found.setting,
+        )
+        equal_dockets_give_the_same_order_rows(hearing, found, as_of, found.docket.orders.size)
+      }
+
+      a_case_has_only_its_own_rows(known, found, as_of)
+    }
+  }
+}
+
+proof fn equal_dockets_give_the_same_order_rows(x: Hearing, y: Hearing, as_of: Date, end: Int) {
+  require x.case_name == y.case_name, x.setting == y.setting, x.docket.orders == y.docket.orders
+  claim order_cells_above(x, as_of, end) == order_cells_above(y, as_of, end)
+
+  if end > 0 { equal_dockets_give_the_same_order_rows(x, y, as_of, end - 1) }
+}
+
+proof fn a_case_has_only_its_own_rows(known: [Hearing], found: Hearing, as_of: Date) {
+  spec hearing_part = rows_of(known.map(hearing_cells), 1, found.case_name)
+  spec orders_part = rows_of(all_order_cells(known, as_of), 0, found.case_name)
+
+  require are_in_order(known)
+  require every hearing in known {
+    if hearing.case_name == found.case_name { show_alike(hearing, found, as_of) }
+  }
+
+  claim if has_case(known, found.case_name) {
+    hearing_part == [hearing_cells(found)]
+      and orders_part == order_cells_above(found, as_of, found.docket.orders.size)
+  } else {
+    hearing_part.is_empty() and orders_part.is_empty()
+  }
+
+  if known.last() is some(last) {
+    a_case_has_only_its_own_rows(known[..known.size - 1], found, as_of)
+    order_rows_name_their_case(last, as_of, last.docket.orders.size, found.case_name)
+  }
+}
+
+proof fn order_rows_name_their_case(hearing: Hearing, as_of: Date, end: Int, case_name: Str) {
+  spec rows = order_cells_above(hearing, as_of, end)
+  claim rows_of(rows, 0, case_name) == if hearing.case_name == case_name { rows } else { [] }
+
+  if end > 0 {
+    order_rows_name_their_case(hearing, as_of, end - 1, case_name)
+  }
+}
+
+// Every spelling of a name prints the same bytes, or else none of them finds a case.
+pub proof fn any_spelling_gives_the_same_lookup(calendar: Calendar, as_of: Date, a: Str, b: Str) {
+  require names.are_same(a, b)
+  claim render_case(calendar, as_of, a) == render_case(calendar, as_of, b)
+}
