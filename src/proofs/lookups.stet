@@ -80,3 +80,33 @@ pub proof fn any_spelling_gives_the_same_lookup(calendar: Calendar, as_of: Date,
   require names.are_same(a, b)
   claim render_case(calendar, as_of, a) == render_case(calendar, as_of, b)
 }
+
+// Two valid files give the same lookup, or both give none, if they have the same entries up to
+// `as_of`.
+pub proof fn later_entries_have_no_influence_on_a_lookup(a: [u8], b: [u8], as_of: Date, name: Str) {
+  spec (a_lines, b_lines) = (calendars.read_lines(a), calendars.read_lines(b))
+  claim if calendars.parse(a) returns x
+      and calendars.parse(b) returns y
+      and calendars.known_entries(a_lines, as_of) == calendars.known_entries(b_lines, as_of) {
+    render_case(x, as_of, name) == render_case(y, as_of, name)
+  } by {
+    if calendars.parse(a) returns x and calendars.parse(b) returns y {
+      key = names.key_of(name)
+      calendars.the_same_known_entries_give_agreeing_histories(a_lines, b_lines, as_of, key)
+      agreeing_cases_look_up_alike(x, y, as_of, name)
+    }
+  }
+}
+
+proof fn agreeing_cases_look_up_alike(a: Calendar, b: Calendar, as_of: Date, name: Str) {
+  spec key = names.key_of(name)
+
+  require calendars.histories_agree(a.history(key), b.history(key), as_of)
+
+  claim render_case(a, as_of, name) == render_case(b, as_of, name)
+
+  if find_hearing(a, as_of, name) is some(x) and find_hearing(b, as_of, name) is some(y) {
+    a_case_shows_alike(x, y, as_of)
+    the_same_cases_give_the_same_tables([x], [y], as_of)
+  }
+}
