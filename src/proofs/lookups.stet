@@ -29,19 +29,11 @@ pub proof fn a_lookup_agrees_with_the_calendar(calendar: Calendar, as_of: Date, 
         hearings.one_setting_is_right(
           found.docket.listing, found.docket.orders, as_of, hearing.setting, found.setting,
         )
-        equal_dockets_give_the_same_order_rows(hearing, found, as_of, found.docket.orders.size)
       }
 
       a_case_has_only_its_own_rows(known, found, as_of)
     }
   }
-}
-
-proof fn equal_dockets_give_the_same_order_rows(x: Hearing, y: Hearing, as_of: Date, end: Int) {
-  require x.case_name == y.case_name, x.setting == y.setting, x.docket.orders == y.docket.orders
-  claim order_cells_above(x, as_of, end) == order_cells_above(y, as_of, end)
-
-  if end > 0 { equal_dockets_give_the_same_order_rows(x, y, as_of, end - 1) }
 }
 
 proof fn a_case_has_only_its_own_rows(known: [Hearing], found: Hearing, as_of: Date) {
@@ -107,6 +99,5 @@ proof fn agreeing_cases_look_up_alike(a: Calendar, b: Calendar, as_of: Date, nam
 
   if find_hearing(a, as_of, name) is some(x) and find_hearing(b, as_of, name) is some(y) {
     a_case_shows_alike(x, y, as_of)
-    the_same_cases_give_the_same_tables([x], [y], as_of)
   }
 }

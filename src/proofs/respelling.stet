@@ -53,9 +53,6 @@ pub proof fn respelling_a_reference_changes_nothing(
     render_case(x, as_of, name) == render_case(y, as_of, name)
   } by {
     if calendars.parse(a) returns x and calendars.parse(b) returns y {
-      key = names.key_of(name)
-      calendars.respelled_lines_give_the_same_history(a_lines, b_lines, key)
-      calendars.the_same_known_entries_give_agreeing_histories(a_lines, a_lines, as_of, key)
       agreeing_cases_look_up_alike(x, y, as_of, name)
     }
   }
