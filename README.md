@@ -2,7 +2,7 @@
 
 Reads a court calendar with appended orders, and prints it as it was known on any date, showing
 which orders produced each hearing's date, room and judge. It also prints the list for a day, a room
-or a judge, with the hearings that have moved off it.
+or a judge, with the hearings that have moved off it, and looks up one case.
 
     stet build -o tmp/hearings
     tmp/hearings examples/calendar.txt --as-of 2027-01-19
@@ -42,7 +42,7 @@ Give `-` as the file to read standard input.
 |-|-|
 | 0 | The calendar or the list was printed, even if it's empty. |
 | 1 | The file has bad entries. Each is reported with its line number, and no calendar or list is printed. |
-| 2 | The command line is wrong, or the file can't be read. |
+| 2 | The command line is wrong, the file can't be read, or `--case` finds no case. |
 | 3 | The calendar or the list couldn't be written. |
 | 101 | The help couldn't be written, or the program met a bug of its own. |
 | 141 | The output's reader went away, as `head` does. No error is printed. |
@@ -86,6 +86,37 @@ doesn't, but did on an earlier day's calendar, since people may still turn up fo
 These exit with 2, and name the option: `--through` without `--on` or before it, `--since` after
 DATE or with no list chosen, a bad date, a room or a judge that's empty or invisible, and any option
 that's given twice, including `--as-of`.
+
+## Looking up a case
+
+    hearings FILE --as-of DATE --case CASE
+
+This prints the calendar with one case alone. CASE is a whole name, and matches as [names](#names)
+do, so `cv-1` finds `CV-1` and never `CV-10`.
+
+    tmp/hearings examples/calendar.txt --as-of 2027-01-19 --case cr-7
+
+prints:
+
+    Hearing calendar as known on 2027-01-19
+    For case CR-7
+
+    Date        Case  Room  Judge      Date from  Room from  Judge from
+    2027-02-15  CR-7  2     Inés Ruiz  listing    listing    O-3
+
+    Case  Order  Entered     Action           Status
+    CR-7  O-3    2027-01-12  judge Inés Ruiz  in force
+
+The second line spells the case as its listing does. With no orders to show, there's no table of
+orders. If there's no such case, no calendar is printed, and the command exits with 2:
+
+    hearings: --case: no case is named CV-99
+
+**A case whose listing was entered after DATE gets the same error,** since it wasn't known yet. A
+bad entry anywhere in the file exits with 1, whether or not the case is there.
+
+These also exit with 2, and name `--case`: a name that's empty or invisible, `--case` given twice,
+and `--case` with `--on`, `--room` or `--judge`.
 
 ## The file
 
@@ -158,11 +189,12 @@ Proved, for any file and any chosen day:
 - **Names.** No two cases, and no two orders of one case, have the same name. A case or a target is
   found under any spelling of its name, and keeps the spelling of its own line. Two files that
   differ only in how their orders spell those references are refused for the same lines, or else
-  print the same calendars and lists. Telling which spellings are the same name is only tested.
+  print the same calendars, lists and lookups. Telling which spellings are the same name is only
+  tested.
 - **Past days.** No accepted listing or adjournment is for a day before it was entered.
 - **Settings.** The date, room and judge follow the four rules above, and each is credited to the
   listing or the order that gave it.
-- **Later entries.** Two accepted files print the same calendar and the same lists, byte for byte,
+- **Later entries.** Two accepted files print the same calendar, lists and lookups, byte for byte,
   if they have the same entries up to the chosen day, in the same sequence. Later listings and
   orders may stand anywhere in either. A later entry that's bad still stops them.
 - **Vacating.** Vacating an order of any kind gives the setting that the case would have if that
@@ -183,9 +215,13 @@ Proved, for any file and any chosen day:
   hearing is in either. Each has the setting that the chosen day's calendar gives it, and in the
   first table the same sources. A move's old setting, its day and its orders, and the order of the
   rows, are as "Lists" describes.
+- **Lookups.** A lookup has exactly the rows that the chosen day's calendar has for the case of that
+  name, cell for cell and in the same order, and no others. It finds nothing exactly when that
+  calendar has no such case. Every spelling of the same name prints the same bytes.
 - **The command.** It opens the file that was named. Unless reading fails or the file is refused, it
-  prints the whole calendar, or the whole list for the choices that were given, and exits with 0, or
-  else the write failed and it exits with 3.
+  prints all of the calendar, list or lookup that was asked for and exits with 0, or else the write
+  failed and it exits with 3. But if a lookup finds nothing, it writes one error, prints no calendar
+  and exits with 2.
 
 The proofs take Stet's libraries as given for reading the command line and the file, for dates,
 spaces and invisible characters, and for turning rows into aligned text. They say nothing of a run
@@ -196,15 +232,15 @@ Only tested:
 
 - Which spellings are the same name, of a case, an order, a room or a judge, including which are the
   word `listing`. The claims and the code share one function for that.
-- The wording of a list's second line.
+- The wording of the second line of a list or a lookup.
 - The text of each error, including that it shows the line number that was collected.
-- The alignment of the columns, and that no name can disturb a terminal from a table, a list's
-  second line or an error.
+- The alignment of the columns, and that no name can disturb a terminal from a table, a second line
+  or an error.
 - Exit code 141, and 2 for a wrong command line.
 - That deleting all the entries after some day leaves a valid file valid.
 
 Two slow, separate models also check the program. One judges which lines of generated and damaged
-files are bad, and the other writes out the calendars and lists of generated files.
+files are bad, and the other writes out the calendars, lists and lookups of generated files.
 
 The whole file is held in memory. One with a million entries takes one or two seconds and 600 to
 950 MB. Each adjournment is checked against all of its own case's orders, so 1,000 adjournments of a
@@ -216,3 +252,6 @@ calendar. It comes near the calendar's time if almost every hearing is on it, or
 most of the orders, and can then take up to about 15% longer. One contrived shape is far slower: a
 chain of cancellations on different days, each link of which is vacated again after the chain's end.
 With 15,000 links that takes 0.7 seconds, and with 50,000 about eight.
+
+A lookup from a million entries takes about half as long as their calendar, since the whole file is
+still checked. If the case has nearly all of the orders, the two take the same time.
