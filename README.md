@@ -189,9 +189,9 @@ Proved, for any file and any chosen day:
 - **Names.** No two cases, and no two orders of one case, have the same name. A case or a target is
   found under any spelling of its name, and keeps the spelling of its own line. Two files that
   differ only in how their orders spell those references are refused for the same lines, or else
-  print the same calendars, lists and lookups. Telling which spellings are the same name is only
-  tested.
-- **Past days.** No accepted listing or adjournment is for a day before it was entered.
+  print the same calendars, lists and lookups.
+- **Past days.** No accepted listing or adjournment is for a day before it was entered. Vacating may
+  still restore a date that has passed.
 - **Settings.** The date, room and judge follow the four rules above, and each is credited to the
   listing or the order that gave it.
 - **Later entries.** Two accepted files print the same calendar, lists and lookups, byte for byte,
@@ -200,24 +200,25 @@ Proved, for any file and any chosen day:
 - **Vacating.** Vacating an order of any kind gives the setting that the case would have if that
   order had never been entered. For an adjournment, no other order goes into or out of force, and
   the room and the judge stay.
-- **Vacating a cancellation.** Done at once, it gives back the very setting from before, and each
-  earlier order's status. Done later, it still brings back an adjournment that has no other
-  cancellation.
-- **Adjourning.** Appending an accepted adjournment moves the hearing later, to the date that was
-  written, on the day that it's entered. A line appended afterward can change that, even for that
-  day. An adjournment makes the hearing earlier on no day's calendar, and no hearing is set earlier
-  than its listing.
+- **Vacating a cancellation.** If that's the case's very next order, the setting and each earlier
+  order's status are as they were before the cancellation. If other orders came between, an
+  adjournment with no other cancellation is still put back in force. The hearing then has its date,
+  unless another adjournment in force gives a later one.
+- **Adjourning.** Once an adjournment is appended and accepted, the calendar for its entry date has
+  the hearing on the new, later date, unless a further order changes it. Appending one never moves a
+  hearing earlier, on any day's calendar. No hearing is set before the date that its listing gave.
 - **Tables.** Each case that was listed by the chosen day has one row, in order of date and name,
   with its own setting and sources. Each of its orders entered by then has one row, with its action
   and status.
 - **Lists.** A hearing that fits on the chosen day has one row, in the first table. One that
-  doesn't, but fitted on an earlier calendar that counts, has one row, in the second. No other
-  hearing is in either. Each has the setting that the chosen day's calendar gives it, and in the
-  first table the same sources. A move's old setting, its day and its orders, and the order of the
-  rows, are as "Lists" describes.
+  doesn't, but fitted at the end of an earlier day (from `--since` on), has one row, in the second.
+  No other hearing is in either. So `--since` misses a hearing that was on a posted list, if the
+  order that moved it came later that same day, or was backdated to that day or before. Each row has
+  the setting that the chosen day's calendar gives, and in the first table the same sources. A
+  move's old setting, its day and its orders, and the order of the rows, are as "Lists" describes.
 - **Lookups.** A lookup has exactly the rows that the chosen day's calendar has for the case of that
   name, cell for cell and in the same order, and no others. It finds nothing exactly when that
-  calendar has no such case. Every spelling of the same name prints the same bytes.
+  calendar has no such case. Every spelling of the same name prints the same calendar, or none.
 - **The command.** It opens the file that was named. Unless reading fails or the file is refused, it
   prints all of the calendar, list or lookup that was asked for and exits with 0, or else the write
   failed and it exits with 3. But if a lookup finds nothing, it writes one error, prints no calendar
@@ -231,12 +232,14 @@ a setting, they don't rule out a panic.
 Only tested:
 
 - Which spellings are the same name, of a case, an order, a room or a judge, including which are the
-  word `listing`. The claims and the code share one function for that.
-- The wording of the second line of a list or a lookup.
+  word `listing`. Every rule above that matches names relies on this.
+- The second line of a list or a lookup, including that it names the right choices or case.
 - The text of each error, including that it shows the line number that was collected.
 - The alignment of the columns, and that no name can disturb a terminal from a table, a second line
   or an error.
-- Exit code 141, and 2 for a wrong command line.
+- That each option is taken for the right choice, as `--room` is for the room, and that a wrong
+  command line exits with 2.
+- Exit code 141.
 - That deleting all the entries after some day leaves a valid file valid.
 
 Two slow, separate models also check the program. One judges which lines of generated and damaged
