@@ -46,3 +46,61 @@ These behave as documented, and give no error:
 - `CV-1` can be listed a second time with a no-break hyphen.
 - Bringing back an old adjournment to April 1 overrides a newer one to March 1.
 - Vacating an adjournment on March 6 can put the hearing back on February 10.
+
+## 2027-01-06, at 3deae77
+
+**No bug found.** This review looked where the one above didn't.
+
+### What was tried
+- Every valid docket of up to four orders, from three entry days, three hearing dates, two rooms and
+  two judges: 162,521 in all. Their settings matched a separate model, and 69 lists matched what the
+  program's own daily calendars imply. Deleting later entries changed no byte of a calendar. Another
+  79,382 dockets each ended in a bad order, and exactly those lines were reported.
+- Nearly every Unicode character in a table and in an error. No control character, line break or
+  direction override got through. Names in nine scripts had the widths that the C library gives.
+- Options with missing values, leading dashes or bytes that aren't UTF-8. Odd file names, names that
+  are the grammar's own words, and the owner's 24 cases.
+- Signals during a read or a write, a reset socket, a terminal that stalls or hangs up, non-blocking
+  pipes, a limit on the output's size, and two writers appending during 150 runs. No failed read or
+  write exited with 0.
+- An input and an output of over 4 GB each. A million entries with Spanish, Vietnamese or Greek
+  names took 1.2 to 3.3 s, and each list and lookup was quicker than its calendar.
+
+### More gaps for the owner to decide
+None breaks a written rule, but each could hurt a user. As above, each file starts with this line,
+and is read with `--as-of 2027-01-20`:
+
+    2027-01-04 | CV-1 | listing | 2027-02-10 | 4 | Ames
+
+1. **A right-to-left name can put cells under the wrong headings.** Add these, with a Hebrew name
+   (U+05DB U+05D4 U+05DF) for NAME, and print the list `--on 2027-02-10`:
+
+       2027-01-05 | CV-1 | O-1 | judge | NAME
+       2027-01-08 | CV-1 | 2 | adjourn | 2027-03-01
+
+   The bytes are right. But Unicode's rules for mixed directions reverse the cells from one name to
+   the other, so January 8 looks like the hearing's date. This is FriBidi's layout, with `HHH` for
+   the name. It wasn't tried on a real screen.
+
+       Old date    Case  Old room  Old judge  Moved       By  Date        Room  Judge
+       2027-02-10  CV-1  4         HHH     4  2027-03-01   2  2027-01-08        HHH
+
+2. **January's slip of the year still gets through in an entry date.** With both years wrong,
+   `2026-01-06 | CV-2 | listing | 2026-02-10 | 4 | Ames` is accepted, and CV-2 is missing from
+   `--on 2027-02-10`. And here O-2 was meant for 2027, but that list gives room 7, with no warning:
+
+       2025-11-03 | CV-2 | listing | 2027-02-10 | 4 | Ames
+       2026-06-01 | CV-2 | O-1 | room | 7
+       2026-01-06 | CV-2 | O-2 | room | 8
+
+3. **A listing for too late a day can't be mended by appending,** though the file only grows. If
+   CV-2 is listed for 2027-12-10 in place of 2027-02-10, then an adjournment to the right day,
+   `vacate | listing` and a second listing are all refused. Editing the line is the only way, and
+   that changes earlier days' calendars.
+4. **A cancellation that's entered twice has to be vacated twice.** O-1 adjourns to March 1, O-2 and
+   O-3 both vacate it, and O-4 vacates O-3. The hearing stays on February 10. The table of orders
+   does say "vacated by O-2".
+5. **Some spellings of the right name miss it.** `--judge IŞIK` for `Işık`, or `--judge Inés` given
+   in Latin-1, prints an empty list and exits with 0. `Işık` and `IŞIK` can also both be listed.
+6. **The blank Braille character, U+2800, counts as visible.** With it, a room can look empty, and
+   an order's name can look like `listing`.
