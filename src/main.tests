@@ -123,8 +123,8 @@ test "invisible characters can't blank a room, or pass an order off as the listi
   })
 }
 
-fn print_on_january_20(input: Str) -> CommandResult {
-  run_command("- --as-of 2027-01-20", input: input)
+fn print_on_january_20(input: Str, options: Str = "") -> CommandResult {
+  run_command("- --as-of 2027-01-20 {options}", input: input)
 }
 
 fn refusing(error: Str) -> CommandResult {
@@ -561,6 +561,54 @@ test "with --since, only that day's calendar and later ones count" with scenario
       Old date    Case  Old room  Old judge  Moved       By   Date        Room  Judge
       2027-02-03  CV-3  4         Ames       2027-01-15  O-1  2027-02-03  4     Chen
       2027-02-17  CV-2  4         Ames       2027-01-12  O-1  2027-02-17  4     Bell
+      """)
+  })
+}
+
+const listed = "2027-01-04 | CV-1 | listing | 2027-02-10 | 4 | Ames"
+
+test "--since shows a move that was made on its own day, and none from the day before"
+    with scenarios {
+  input = """
+    {listed}
+    2027-01-04 | CV-2 | listing | 2027-02-10 | 4 | Ames
+    2027-01-09 | CV-2 | O-1 | adjourn | 2027-03-02
+    2027-01-10 | CV-1 | O-1 | adjourn | 2027-03-01
+    """
+  with_tool(() => {
+    expect print_on_january_20(input, "--on 2027-02-10 --since 2027-01-10") == printing("""
+      Hearing list as known on 2027-01-20
+      For 2027-02-10
+
+      No hearings are on this list.
+
+      Moved off this list since 2027-01-10
+
+      Old date    Case  Old room  Old judge  Moved       By   Date        Room  Judge
+      2027-02-10  CV-1  4         Ames       2027-01-10  O-1  2027-03-01  4     Ames
+      """)
+  })
+}
+
+test "--since may be the chosen date, and then shows that day's moves" with scenarios {
+  input = """
+    {listed}
+    2027-01-04 | CV-2 | listing | 2027-02-10 | 4 | Ames
+    2027-01-20 | CV-1 | O-1 | room | 7
+    2027-01-21 | CV-2 | O-1 | room | 7
+    """
+  with_tool(() => {
+    expect print_on_january_20(input, "--room 4 --since 2027-01-20") == printing("""
+      Hearing list as known on 2027-01-20
+      For room 4
+
+      Date        Case  Room  Judge  Date from  Room from  Judge from
+      2027-02-10  CV-2  4     Ames   listing    listing    listing
+
+      Moved off this list since 2027-01-20
+
+      Old date    Case  Old room  Old judge  Moved       By   Date        Room  Judge
+      2027-02-10  CV-1  4         Ames       2027-01-20  O-1  2027-02-10  7     Ames
       """)
   })
 }
