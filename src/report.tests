@@ -303,6 +303,31 @@ test "a list matches the model on every day, with or without the later entries" 
   }
 }
 
+// The words of each row in a list's table of moves.
+fn moves_in(list: Str) -> List<List<Text>> {
+  lines = list.lines()
+  headings = lines.find_where(line => line.starts_with("Old date")) else return []
+  lines[headings + 1..].map(line => line.words().map(word => "{word}"))
+}
+
+test "--since leaves out just the moves that were made before its day" (
+  listings: Listings,
+  steps: List<Step>,
+  wanted: Case,
+  wanted_on: Day,
+  since: Day,
+) {
+  filed = file_orders(listings, steps)
+  calendar = calendars.parse(file_text(listings, filed, Case.all))
+  for day in since..=5 {
+    for asked in ways_to_ask(model_setting(listings, filed, wanted, wanted_on), none) {
+      all_moves = moves_in(printed_list(calendar, day, asked))
+      expect moves_in(printed_list(calendar, day, Asked { ..asked, since }))
+        == all_moves.filter(row => row[4] >= "{january(since)}")
+    }
+  }
+}
+
 // The lines of a lookup, with one space between words. They're cut out of the whole calendar.
 fn model_lookup(listings: Listings, filed: [Filed], day: Int, of: Case) -> List<Text>? {
   whole = model(listings, filed, day)

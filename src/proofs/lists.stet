@@ -19,6 +19,25 @@ pub proof fn a_hearing_that_fitted_is_in_one_table(
   }
 }
 
+// With `--since`, the moves are just those of the list without it that were made on that day or
+// later, cell for cell and in the same order.
+pub proof fn since_leaves_out_just_the_earlier_moves(
+  calendar: Calendar,
+  as_of: Date,
+  chosen: Choices,
+  since: Date,
+) {
+  spec narrowed = Choices { ..chosen, since }
+
+  require chosen.since is none
+
+  claim if list_tables(calendar, as_of, chosen) returns whole
+      and list_tables(calendar, as_of, narrowed) returns recent {
+    recent.moved.map(moved_cells)
+      == whole.moved.filter(row => row.move.day >= since).map(moved_cells)
+  }
+}
+
 spec fn is_on_calendar(known: [Hearing], hearing: Hearing) -> Bool {
   any other in known {
     other.setting == hearing.setting and hearing_cells(other) == hearing_cells(hearing)
