@@ -80,8 +80,10 @@ doesn't, but did on an earlier day's calendar, since people may still turn up fo
 - A hearing that's back, or that moved within the choices, is in the first table alone.
 - A setting that was replaced on the day that it was entered was on no day's calendar, and doesn't
   count. A backdated order counts from its own date.
-- If you've posted a list, give its day as `--since DAY`. Only that day's calendar and later ones
-  then count for moving off. The first table stays the same.
+- If you've posted a list, give its day as `--since DAY`. The second table then has just the moves
+  whose `Moved` is DAY or later, and the first stays the same. DAY may be DATE itself.
+- **`--since` can still miss a hearing that was on the posted list:** if the order that moved it was
+  backdated to before DAY, or if the posted setting was replaced on the day that it was entered.
 
 These exit with 2, and name the option: `--through` without `--on` or before it, `--since` after
 DATE or with no list chosen, a bad date, a room or a judge that's empty or invisible, and any option
@@ -211,9 +213,8 @@ Proved, for any file and any chosen day:
   with its own setting and sources. Each of its orders entered by then has one row, with its action
   and status.
 - **Lists.** A hearing that fits on the chosen day has one row, in the first table. One that
-  doesn't, but fitted at the end of an earlier day (from `--since` on), has one row, in the second.
-  No other hearing is in either. So `--since` misses a hearing that was on a posted list, if the
-  order that moved it came later that same day, or was backdated to that day or before. Each row has
+  doesn't, but fitted at the end of an earlier day, has one row, in the second. No other hearing is
+  in either. `--since DAY` leaves out exactly the moves whose `Moved` is before DAY. Each row has
   the setting that the chosen day's calendar gives, and in the first table the same sources. A
   move's old setting, its day and its orders, and the order of the rows, are as "Lists" describes.
 - **Lookups.** A lookup has exactly the rows that the chosen day's calendar has for the case of that

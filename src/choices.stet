@@ -9,7 +9,7 @@ pub data Choices {
   dates: Dates? = none,
   room: Name? = none,
   judge: Name? = none,
-  since: Date? = none,  // The first day whose calendar counts for moving off the list.
+  since: Date? = none,  // Moves that were made before this day are left out.
 }
 
 // One hearing date, or a span that includes both ends.

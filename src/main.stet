@@ -28,7 +28,7 @@ data Options {
   through: Date?,         // with --on, list those up to and including this day too
   room: TypedName?,       // list the hearings in this room
   judge: TypedName?,      // list the hearings before this judge
-  since: Date?,           // leave out what had already moved off the list on this day
+  since: Date?,           // leave out what moved off the list before this day
   case_name: TypedName?,  // print the calendar with this case alone
 }
   where case_name is none or (on is none and room is none and judge is none),

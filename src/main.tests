@@ -539,7 +539,7 @@ test "a setting has to meet all the choices at once, in any spelling" with scena
   })
 }
 
-test "with --since, only that day's calendar and later ones count" with scenarios {
+test "--since shows the moves of that day and later ones" with scenarios {
   input = """
     2027-01-04 | CV-1 | listing | 2027-02-10 | 4 | Ames
     2027-01-04 | CV-2 | listing | 2027-02-17 | 4 | Ames
@@ -560,6 +560,7 @@ test "with --since, only that day's calendar and later ones count" with scenario
 
       Old date    Case  Old room  Old judge  Moved       By   Date        Room  Judge
       2027-02-03  CV-3  4         Ames       2027-01-15  O-1  2027-02-03  4     Chen
+      2027-02-10  CV-1  4         Ames       2027-01-11  O-1  2027-02-10  4     Bell
       2027-02-17  CV-2  4         Ames       2027-01-12  O-1  2027-02-17  4     Bell
       """)
   })
@@ -639,7 +640,12 @@ test "a name can't disturb a terminal from the table of moves" with scenarios {
 }
 
 test "a hearing can move off on the second day that there is, or on the last" with scenarios {
-  (day, since) = each(("0000-01-02", "0000-01-01"), ("9999-12-31", "9999-12-30"))
+  (day, since) = each(
+    ("0000-01-02", "0000-01-01"),
+    ("0000-01-02", "0000-01-02"),
+    ("9999-12-31", "9999-12-30"),
+    ("9999-12-31", "9999-12-31"),
+  )
   input = """
     0000-01-01 | A | listing | 9999-12-31 | 4 | Ames
     {day} | A | O-1 | room | 7

@@ -13,7 +13,8 @@ pub data Move { day: Date, old_setting: Setting }
 
 // Whether this day's calendar has the hearing, and counts for moving off the list.
 pub spec fn counts(listing: Listing, chosen: Choices, day: Date) -> Bool {
-  day >= listing.entered and day >= (chosen.since else day)
+  since = chosen.since else day
+  day >= listing.entered and (day >= since or day_sets.is_day_before(day, since))
 }
 
 // Whether this day's calendar counts, and gives the hearing this setting, which fits.
@@ -65,8 +66,7 @@ fn fitting_days(docket: Docket, chosen: Choices) -> DaySet {
     }
   }
 
-  listed = docket.listing.entered
-  var days = day_sets.from(max(listed, chosen.since else listed))
+  var days = day_sets.from(first_day_that_counts(docket.listing, chosen))
   in_force = days_in_force(docket.orders)
   for done, part in Part.all {
     invariant every day: Date {
@@ -84,6 +84,17 @@ fn fitting_days(docket: Docket, chosen: Choices) -> DaySet {
   }
 
   days
+}
+
+// A day's calendar is that of its end, so a list that's posted in the morning is the day before's.
+fn first_day_that_counts(listing: Listing, chosen: Choices) -> Date {
+  claim every day: Date { (day >= result) == counts(listing, chosen, day) }
+
+  if chosen.since is some(since) and since > listing.entered {
+    since.plus_days(-1) else panic("the listing was entered on an earlier day")
+  } else {
+    listing.entered
+  }
 }
 
 fn days_that_part_fits(docket: Docket, in_force: [DaySet], chosen: Choices, part: Part) -> DaySet {

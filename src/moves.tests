@@ -50,7 +50,7 @@ test "the last move is the one that trying each day finds" (
   }
 
   var expected: Move? = none
-  for day in max(2, since else 2)..31 {
+  for day in max(2, (since else 2) - 1)..31 {
     setting = hearings.setting(docket.listing, docket.orders, january(day))
     if chosen.fit(setting) {
       expected = Move { day: january(day + 1), old_setting: setting }

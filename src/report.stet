@@ -11,6 +11,7 @@ import time { Date }
 import unicode
 import ./calendars { Calendar }
 import ./choices { Choices, Dates }
+import ./day_sets
 import ./dockets { Docket }
 import ./hearings { Action, Order, Setting }
 import ./moves { Move }

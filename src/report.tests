@@ -239,7 +239,7 @@ fn model_list(listings: Listings, filed: [Filed], day: Int, asked: Asked) -> Lis
   var fitting = List<Text>(), moved = List<Text>()
   for of in Case.all {
     var last_fit: Int? = none
-    for earlier in max(listings.get(of).on, asked.since else 1)..=day {
+    for earlier in max(listings.get(of).on, (asked.since else 1) - 1)..=day {
       if asked.is_met_by(model_setting(listings, filed, of, earlier)) { last_fit = earlier }
     }
 

@@ -35,6 +35,75 @@ pub proof fn since_leaves_out_just_the_earlier_moves(
       and list_tables(calendar, as_of, narrowed) returns recent {
     recent.moved.map(moved_cells)
       == whole.moved.filter(row => row.move.day >= since).map(moved_cells)
+  } by {
+    if list_tables(calendar, as_of, chosen) returns whole
+        and list_tables(calendar, as_of, narrowed) returns recent {
+      kept = whole.moved.filter(row => row.move.day >= since)
+
+      // A case that's in both tables has the same move in each.
+      prove every x in recent.moved {
+        every y in whole.moved {
+          if x.hearing.case_name == y.hearing.case_name {
+            y.move.day >= since and moves_show_alike(x, y)
+          }
+        }
+      } by {
+        since_changes_no_move(calendar, as_of, chosen, since, x, y)
+      }
+
+      prove every x in recent.moved { has_moved_case(whole.moved, x.hearing.case_name) } by {
+        a_move_that_counts_is_shown(calendar, as_of, narrowed, chosen, x, whole)
+      }
+
+      prove every y in kept { has_moved_case(recent.moved, y.hearing.case_name) } by {
+        a_move_that_counts_is_shown(calendar, as_of, chosen, narrowed, y, recent)
+      }
+
+      the_same_moves_give_the_same_table(recent.moved, kept)
+    }
+  }
+}
+
+proof fn since_changes_no_move(
+  calendar: Calendar,
+  as_of: Date,
+  chosen: Choices,
+  since: Date,
+  x: MovedHearing,
+  y: MovedHearing,
+) {
+  require chosen.since is none, x.hearing.case_name == y.hearing.case_name
+  require has_moved_off(calendar, as_of, Choices { ..chosen, since }, x)
+  require has_moved_off(calendar, as_of, chosen, y)
+  claim y.move.day >= since and moves_show_alike(x, y)
+
+  (listing, orders) = (x.hearing.docket.listing, x.hearing.docket.orders)
+  hearings.one_setting_is_right(listing, orders, as_of, x.hearing.setting, y.hearing.setting)
+  prove x.move.day == y.move.day
+  prove every day: Date {
+    if day_sets.is_day_before(day, x.move.day) { x.move.old_setting == y.move.old_setting }
+  } by {
+    hearings.one_setting_is_right(listing, orders, day, x.move.old_setting, y.move.old_setting)
+  }
+}
+
+// `chosen` and `other` differ only in `since`.
+proof fn a_move_that_counts_is_shown(
+  calendar: Calendar,
+  as_of: Date,
+  chosen: Choices,
+  other: Choices,
+  row: MovedHearing,
+  tables: Tables,
+) {
+  require other == Choices { ..chosen, since: other.since }
+  require has_moved_off(calendar, as_of, chosen, row),
+    row.move.day >= (other.since else row.move.day)
+  require hold_the_right_cases(calendar, as_of, other, tables)
+  claim has_moved_case(tables.moved, row.hearing.case_name)
+
+  if calendar.dockets.get(names.key_of(row.hearing.case_name)) is some(docket) {
+    prove ever_fitted(docket, other, as_of)
   }
 }
 
