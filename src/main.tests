@@ -656,6 +656,37 @@ test "a hearing can move off on the second day that there is, or on the last" wi
   })
 }
 
+fn not_knowing(kind: Str, name: Str) -> CommandResult {
+  CommandResult { exit_code: 2, stderr: "hearings: --{kind}: no {kind} is named {name}\n" }
+}
+
+test "a mistyped judge or room exits with 2, and of the two, the room is reported" with scenarios {
+  with_tool(() => {
+    expect print_on_january_20(listed, "--judge Amse") == not_knowing("judge", "Amse")
+    expect print_on_january_20(listed, "--room 9") == not_knowing("room", "9")
+    expect print_on_january_20(listed, "--room 4 --judge Ame") == not_knowing("judge", "Ame")
+    expect print_on_january_20(listed, "--judge 4 --room ' Ames '") == not_knowing("room", "Ames")
+    expect print_on_january_20("", "--on 2027-02-10 --room 4") == not_knowing("room", "4")
+  })
+}
+
+test "a room isn't known before the day that an entry gives it" with scenarios {
+  with_tool(() => {
+    expect run_command("- --as-of 2027-01-10 --room 7", input: two_days) == not_knowing("room", "7")
+    expect run_command("- --as-of 2027-01-11 --room 7", input: two_days).exit_code == 0
+  })
+}
+
+test "an unknown room or judge can't disturb a terminal from its error" with scenarios {
+  kind = each("room", "judge")
+  with_tool(() => {
+    for char in disturbing + ['\n', '\u{1b}', '\u{200e}'] {
+      expect print_on_january_20(listed, "--{kind} '\tA{char}b\u{a0}'")
+        == not_knowing(kind, "A\u{fffd}b")
+    }
+  })
+}
+
 const similar_names = """
   2027-01-04 | CV-1 | listing | 2027-02-10 | 4 | Ames
   2027-01-04 | CV-10 | listing | 2027-02-08 | Annex 12 | Lindqvist
