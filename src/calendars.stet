@@ -2,6 +2,7 @@
 part proofs/calendars
 
 import time { Date }
+import ./choices { Role }
 import ./dockets { Docket }
 import ./entries { Body, Entry }
 import ./hearings { Listing, Order }

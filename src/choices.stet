@@ -26,6 +26,9 @@ pub fn Name.new(typed: Str) -> Name {
   Name { spelling, key: names.key(spelling) }
 }
 
+// What a name is given as.
+pub type Role = room | judge
+
 pub type Part = date | room | judge
 
 pub fn Choices.has(self, part: Part) -> Bool {

@@ -116,6 +116,13 @@ fn main() -> u8 {
   print_calendar(file, options.as_of, options.view())
 }
 
+spec fn has_known_names(lines: [calendars.Line], as_of: Date, chosen: Choices) -> Bool {
+  (if chosen.room is some(room) { calendars.is_given_in(lines, as_of, :room, room.spelling) })
+    and if chosen.judge is some(judge) {
+      calendars.is_given_in(lines, as_of, :judge, judge.spelling)
+    }
+}
+
 // Returns the exit code.
 fn print_calendar(take file: List<u8>, as_of: Date, view: View) -> u8 {
   // A refused file gets an error for each mistake, and no calendar.
@@ -131,6 +138,11 @@ fn print_calendar(take file: List<u8>, as_of: Date, view: View) -> u8 {
   // A lookup of an unknown case has no page, and gets an error.
   claim if calendars.parse(file) returns calendar and page(calendar, as_of, view) fails _ {
     result == 2 and io.printed() == "" and Log.line.calls.size == 1
+  }
+
+  // A list is refused exactly when no entry up to `as_of` gives its room, or none gives its judge.
+  claim if calendars.parse(file) returns _ and view is :list(chosen) {
+    (result == 2) == not has_known_names(calendars.read_lines(file), as_of, chosen)
   }
 
   // A local is freed after its last use, so the file is gone before the tables are built.

@@ -53,6 +53,24 @@ pub spec fn known_entries(lines: [Line], as_of: Date) -> [Line] {
   lines.filter(line => is_entered_by(line, as_of))
 }
 
+spec fn line_gives(line: Line, role: Role, name: Str) -> Bool {
+  :entry(entry) = line else return false
+  match entry.body {
+    :listing(listing) =>
+      names.are_same(if role is :room { listing.room } else { listing.judge }, name)
+    :order(order) => match order.action {
+      :room(room) => role is :room and names.are_same(room, name)
+      :judge(judge) => role is :judge and names.are_same(judge, name)
+      :adjourn(_) | :vacate(_) => false
+    }
+  }
+}
+
+// Whether any listing or order that was entered by `as_of` gives this room or judge.
+pub spec fn is_given_in(lines: [Line], as_of: Date, role: Role, name: Str) -> Bool {
+  any line in known_entries(lines, as_of) { line_gives(line, role, name) }
+}
+
 pub spec fn is_listed_by(history: History?, as_of: Date) -> Bool {
   history is some(found) and found.listing.entered <= as_of
 }
