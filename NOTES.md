@@ -30,6 +30,8 @@
 14. Every spelling of the same name prints the same calendar in a lookup.
 15. With `--since DAY`, the moves shown are exactly those shown without it whose `Moved` is DAY or
     later.
+16. A list is printed only for a known room and judge, and no valid entry made after the chosen date
+    affects whether they're known.
 
 ## Other rules that a user would notice
 - Hearings are sorted by date, and then by the bytes of the case's name as its listing spells it.
@@ -54,5 +56,4 @@
   tables, in the second line of a list or a lookup, and in errors. All but the errors leave out the
   invisible direction marks U+200E, U+200F and U+061C.
 - A list's `--through` may be the same day as its `--on`, and its second line then gives both.
-- A room or a judge that the file never names isn't an error. Its list is empty.
 - A hearing can move off a list after its own date has passed, since an order may be entered then.

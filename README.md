@@ -42,7 +42,7 @@ Give `-` as the file to read standard input.
 |-|-|
 | 0 | The calendar or the list was printed, even if it's empty. |
 | 1 | The file has bad entries. Each is reported with its line number, and no calendar or list is printed. |
-| 2 | The command line is wrong, the file can't be read, or `--case` finds no case. |
+| 2 | The command line is wrong, the file can't be read, or a case, room or judge isn't known. |
 | 3 | The calendar or the list couldn't be written. |
 | 101 | The help couldn't be written, or the program met a bug of its own. |
 | 141 | The output's reader went away, as `head` does. No error is printed. |
@@ -84,6 +84,14 @@ doesn't, but did on an earlier day's calendar, since people may still turn up fo
   whose `Moved` is DAY or later, and the first stays the same. DAY may be DATE itself.
 - **`--since` can still miss a hearing that was on the posted list:** if the order that moved it was
   backdated to before DAY, or if the posted setting was replaced on the day that it was entered.
+
+A room or a judge is *known* if any listing or order entered by DATE gives that name as one, even if
+it's vacated or superseded. Known names that fit nothing give an empty list. For an unknown one, no
+list is printed, and the command exits with 2. If both are unknown, only the room is reported.
+
+    hearings: --judge: no judge is named Amse
+
+A bad entry anywhere in the file still comes first, and exits with 1.
 
 These exit with 2, and name the option: `--through` without `--on` or before it, `--since` after
 DATE or with no list chosen, a bad date, a room or a judge that's empty or invisible, and any option
@@ -217,13 +225,15 @@ Proved, for any file and any chosen day:
   in either. `--since DAY` leaves out exactly the moves whose `Moved` is before DAY. Each row has
   the setting that the chosen day's calendar gives, and in the first table the same sources. A
   move's old setting, its day and its orders, and the order of the rows, are as "Lists" describes.
+- **Known names.** An accepted file's list is refused exactly when no listing or order entered by
+  the chosen day gives its room, or none gives its judge. So later entries make no difference.
 - **Lookups.** A lookup has exactly the rows that the chosen day's calendar has for the case of that
   name, cell for cell and in the same order, and no others. It finds nothing exactly when that
   calendar has no such case. Every spelling of the same name prints the same calendar, or none.
 - **The command.** It opens the file that was named. Unless reading fails or the file is refused, it
   prints all of the calendar, list or lookup that was asked for and exits with 0, or else the write
-  failed and it exits with 3. But if a lookup finds nothing, it writes one error, prints no calendar
-  and exits with 2.
+  failed and it exits with 3. But if a lookup finds nothing, or a list's room or judge isn't known, it
+  writes one error, prints nothing else and exits with 2.
 
 The proofs take Stet's libraries as given for reading the command line and the file, for dates,
 spaces and invisible characters, and for turning rows into aligned text. They say nothing of a run

@@ -2,7 +2,7 @@
 part proofs/calendars
 
 import time { Date }
-import ./choices { Role }
+import ./choices { Name, Role }
 import ./dockets { Docket }
 import ./entries { Body, Entry }
 import ./hearings { Listing, Order }
@@ -171,4 +171,16 @@ fn Calendar.add(edit self, take entry: Entry) {
       docket.add(order)
     }
   }
+}
+
+// Whether anything entered by `as_of` gives this room or judge, even if it's vacated or superseded.
+pub fn Calendar.knows(self, as_of: Date, role: Role, name: Name) -> Bool {
+  claim result == any key: names.Key { history_gives(@history(key), as_of, role, name.spelling) }
+
+  @dockets.any((_, docket) => {
+    (docket.listing.entered <= as_of and name.matches(role.in_listing(docket.listing)))
+      or docket.orders.any(order => {
+        order.entered <= as_of and role.in_order(order) is some(written) and name.matches(written)
+      })
+  })
 }

@@ -1,7 +1,7 @@
 // What a clerk has chosen for a list, and which settings fit it.
 import time { Date }
 import unicode
-import ./hearings { Setting }
+import ./hearings { Listing, Order, Setting }
 import ./names
 
 // A part that's none wasn't chosen, so anything fits it.
@@ -26,8 +26,29 @@ pub fn Name.new(typed: Str) -> Name {
   Name { spelling, key: names.key(spelling) }
 }
 
+pub fn Name.matches(self, written: Str) -> Bool {
+  claim result == names.are_same(written, @spelling)
+
+  written == @spelling or names.key(written) == @key
+}
+
 // What a name is given as.
 pub type Role = room | judge
+
+pub fn Role.in_listing(self, listing: Listing) -> Str {
+  match self {
+    :room => listing.room
+    :judge => listing.judge
+  }
+}
+
+pub fn Role.in_order(self, order: Order) -> Str? {
+  match order.action {
+    :room(room) if self is :room => room
+    :judge(judge) if self is :judge => judge
+    else => none
+  }
+}
 
 pub type Part = date | room | judge
 
@@ -76,5 +97,5 @@ fn allows(choice: Name?, written: Str) -> Bool {
   claim result == is_named(written, choice)
 
   name = choice else return true
-  written == name.spelling or names.key(written) == name.key
+  name.matches(written)
 }

@@ -14,7 +14,7 @@ import ./report
 
 const exit_bad_entries: u8 = 1
 const exit_unreadable: u8 = 2
-const exit_unknown_case: u8 = 2
+const exit_unknown_name: u8 = 2
 const exit_output_lost: u8 = 3
 
 type TypedName = Text where not entries.looks_empty(it), "can't be empty or invisible"
@@ -53,7 +53,8 @@ Options is cli.Cli {
 // What the command line asks to have printed.
 type View = whole | list(Choices) | lookup(case_name: Text)
 
-data UnknownCase { name: Text }
+type Subject = case | room | judge
+data UnknownName { subject: Subject, name: Text }
 
 spec fn is_as_typed(name: Name?, typed: TypedName?) -> Bool {
   if typed is some(text) {
@@ -135,7 +136,7 @@ fn print_calendar(take file: List<u8>, as_of: Date, view: View) -> u8 {
     (result == 0 and io.printed() == text.bytes) or (result == 3 and io.with_stdout failed _)
   }
 
-  // A lookup of an unknown case has no page, and gets an error.
+  // An unknown case, room or judge has no page, and gets an error.
   claim if calendars.parse(file) returns calendar and page(calendar, as_of, view) fails _ {
     result == 2 and io.printed() == "" and Log.line.calls.size == 1
   }
@@ -143,6 +144,16 @@ fn print_calendar(take file: List<u8>, as_of: Date, view: View) -> u8 {
   // A list is refused exactly when no entry up to `as_of` gives its room, or none gives its judge.
   claim if calendars.parse(file) returns _ and view is :list(chosen) {
     (result == 2) == not has_known_names(calendars.read_lines(file), as_of, chosen)
+  } by {
+    if view is :list(chosen) {
+      if chosen.room is some(room) {
+        calendars.known_names_come_from_lines(old file, as_of, :room, room)
+      }
+
+      if chosen.judge is some(judge) {
+        calendars.known_names_come_from_lines(old file, as_of, :judge, judge)
+      }
+    }
   }
 
   // A local is freed after its last use, so the file is gone before the tables are built.
@@ -158,7 +169,8 @@ fn print_calendar(take file: List<u8>, as_of: Date, view: View) -> u8 {
 
   text = page(calendar, as_of, view) catch unknown {
     name = system.unquoted_line(printf.replace_control_chars(unknown.name))
-    return io.report(exit_unknown_case, "hearings: --case: no case is named {name}")
+    subject = unknown.subject.name
+    return io.report(exit_unknown_name, "hearings: --{subject}: no {subject} is named {name}")
   }
 
   io.with_stdout(add => add(text)) catch e {
@@ -171,17 +183,34 @@ fn print_calendar(take file: List<u8>, as_of: Date, view: View) -> u8 {
 fn page(calendar: Calendar, as_of: Date, view: View) -> Text {
   claim match view {
     :whole => succeeds and result == report.render(calendar, as_of)
-    :list(chosen) => succeeds and result == report.render_list(calendar, as_of, chosen)
+    :list(chosen) => if chosen.room is some(room) and not calendar.knows(as_of, :room, room) {
+      fails UnknownName { subject: :room, name } and name == room.spelling
+    } else if chosen.judge is some(judge) and not calendar.knows(as_of, :judge, judge) {
+      fails UnknownName { subject: :judge, name } and name == judge.spelling
+    } else {
+      succeeds and result == report.render_list(calendar, as_of, chosen)
+    }
     :lookup(name) => if report.render_case(calendar, as_of, name) is some(text) {
       succeeds and result == text
     } else {
-      fails UnknownCase(unknown) and unknown.name == name
+      fails UnknownName(unknown) and unknown.subject is :case and unknown.name == name
     }
   }
 
   match view {
     :whole => report.render(calendar, as_of)
-    :list(chosen) => report.render_list(calendar, as_of, chosen)
-    :lookup(name) => report.render_case(calendar, as_of, name) else fail UnknownCase { name }
+    :list(chosen) => {
+      if chosen.room is some(room) and not calendar.knows(as_of, :room, room) {
+        fail UnknownName { subject: :room, name: room.spelling }
+      }
+
+      if chosen.judge is some(judge) and not calendar.knows(as_of, :judge, judge) {
+        fail UnknownName { subject: :judge, name: judge.spelling }
+      }
+
+      report.render_list(calendar, as_of, chosen)
+    }
+    :lookup(name) => report.render_case(calendar, as_of, name)
+      else fail UnknownName { subject: :case, name }
   }
 }

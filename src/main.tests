@@ -11,6 +11,8 @@ const sample = """
   2027-01-20 | CV-101 | O-5 | vacate | O-4
   """
 
+const listed = "2027-01-04 | CV-1 | listing | 2027-02-10 | 4 | Ames"
+
 fn with_tool(scene: fn()) {
   scenarios.run(main, autostart: false, files: [("in", sample)], scene)
 }
@@ -365,11 +367,16 @@ test "a day's list has that day's hearings, including one that's back, and no or
   })
 }
 
-test "a list may be empty" with scenarios {
+test "a list may be empty, as for a room that only a vacated order gives" with scenarios {
+  input = """
+    {listed}
+    2027-01-05 | CV-1 | O-1 | room | Court #4
+    2027-01-05 | CV-1 | O-2 | vacate | O-1
+    """
   with_tool(() => {
-    expect run_command("- --as-of 2027-01-10 --room 7", input: two_days) == printing("""
-      Hearing list as known on 2027-01-10
-      For room 7
+    expect print_on_january_20(input, "--room 'COURT #4'") == printing("""
+      Hearing list as known on 2027-01-20
+      For room COURT #4
 
       No hearings are on this list.
       """)
@@ -379,14 +386,16 @@ test "a list may be empty" with scenarios {
 test "a list's choices are shown in a fixed order, trimmed, and safe for a terminal"
     with scenarios {
   with_tool(() => {
-    for char in disturbing + ['\n', '\u{1b}'] {
+    for char in disturbing {
       typed = "--judge ' A{char}B\u{200e}\u{a0}' --room '\t4{char}b ' --through 2027-02-10"
-      expect run_command("in --as-of 2027-01-10 {typed} --on 2027-02-10") == printing("""
-        Hearing list as known on 2027-01-10
-        For 2027-02-10 through 2027-02-10, room 4\u{fffd}b, judge A\u{fffd}B
+      input = "2027-01-04 | A | listing | 2027-03-01 | 4{char}b | A{char}B"
+      expect run_command("- --as-of 2027-01-10 {typed} --on 2027-02-10", input: input)
+        == printing("""
+          Hearing list as known on 2027-01-10
+          For 2027-02-10 through 2027-02-10, room 4\u{fffd}b, judge A\u{fffd}B
 
-        No hearings are on this list.
-        """)
+          No hearings are on this list.
+          """)
     }
   })
 }
@@ -416,8 +425,10 @@ test "a bad entry stops a list, even if it's later and about a case that isn't o
     2027-01-25 | CV-2 | O-1 | vacate | O-9
     """
   with_tool(() => {
-    expect run_command("- --as-of 2027-01-19 --on 2027-02-10", input: input)
-      == refusing(`line 3: this case has no valid order "O-9" above this line`)
+    for choice in ["--on 2027-02-10", "--room 9", "--judge Amse"] {
+      expect run_command("- --as-of 2027-01-19 {choice}", input: input)
+        == refusing(`line 3: this case has no valid order "O-9" above this line`)
+    }
   })
 }
 
@@ -565,8 +576,6 @@ test "--since shows the moves of that day and later ones" with scenarios {
       """)
   })
 }
-
-const listed = "2027-01-04 | CV-1 | listing | 2027-02-10 | 4 | Ames"
 
 test "--since shows a move that was made on its own day, and none from the day before"
     with scenarios {

@@ -10,7 +10,7 @@ part proofs/respelling
 import time { Date }
 import unicode
 import ./calendars { Calendar }
-import ./choices { Choices, Dates }
+import ./choices { Choices, Dates, Role }
 import ./day_sets
 import ./dockets { Docket }
 import ./hearings { Action, Order, Setting }

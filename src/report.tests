@@ -303,6 +303,32 @@ test "a list matches the model on every day, with or without the later entries" 
   }
 }
 
+test "a room or a judge is known, in any spelling, from the day that an entry first gives it" (
+  listings: Listings,
+  steps: List<Step>,
+  spelling: Spelling,
+) {
+  filed = file_orders(listings, steps)
+  calendar = calendars.parse(file_text(listings, filed, Case.all))
+  for day in 1..=5 {
+    for role in Role.all {
+      for of in Case.all {
+        is_listed = listings.get(of).on <= day
+        expect calendar.knows(january(day), role, Name(spelling.apply("R{of.name}")))
+          == (is_listed and role is :room)
+        expect calendar.knows(january(day), role, Name(spelling.apply("J{of.name}")))
+          == (is_listed and role is :judge)
+      }
+
+      given = filed.filter(order => order.day <= day and order.kind.name == role.name)
+      for number in 1..=5 {
+        expect calendar.knows(january(day), role, Name(spelling.apply("{number}")))
+          == given.any(order => order.value == number)
+      }
+    }
+  }
+}
+
 // The words of each row in a list's table of moves.
 fn moves_in(list: Str) -> List<List<Text>> {
   lines = list.lines()

@@ -71,6 +71,51 @@ pub spec fn is_given_in(lines: [Line], as_of: Date, role: Role, name: Str) -> Bo
   any line in known_entries(lines, as_of) { line_gives(line, role, name) }
 }
 
+pub spec fn history_gives(history: History?, as_of: Date, role: Role, name: Str) -> Bool {
+  History { listing, orders, .. } = history else return false
+  (listing.entered <= as_of and names.are_same(role.in_listing(listing), name))
+    or any order in orders {
+      order.entered <= as_of
+        and role.in_order(order) is some(written)
+        and names.are_same(written, name)
+    }
+}
+
+// An accepted file's calendar knows just the rooms and judges that its lines give.
+pub proof fn known_names_come_from_lines(file: [u8], as_of: Date, role: Role, name: Name) {
+  claim if parse(file) returns calendar {
+    calendar.knows(as_of, role, name) == is_given_in(read_lines(file), as_of, role, name.spelling)
+  } by {
+    if parse(file) returns _ {
+      histories_give_what_lines_do(read_lines(file), as_of, role, name.spelling)
+    }
+  }
+}
+
+proof fn histories_give_what_lines_do(lines: [Line], as_of: Date, role: Role, name: Str) {
+  require bad_line_numbers(lines).is_empty()
+  claim is_given_in(lines, as_of, role, name)
+    == any key: names.Key { history_gives(history_in(lines, key), as_of, role, name) }
+
+  if lines.last() is some(last) {
+    above = lines[..lines.size - 1]
+    histories_give_what_lines_do(above, as_of, role, name)
+    last_gives = is_entered_by(last, as_of) and line_gives(last, role, name)
+    prove is_given_in(lines, as_of, role, name)
+      == (is_given_in(above, as_of, role, name) or last_gives)
+    if last is :entry(entry) {
+      own = names.key_of(entry.case_name)
+      prove history_gives(history_in(lines, own), as_of, role, name)
+        == (history_gives(history_in(above, own), as_of, role, name) or last_gives)
+      prove every key: names.Key {
+        key == own or history_in(lines, key) == history_in(above, key)
+      }
+    } else {
+      prove every key: names.Key { history_in(lines, key) == history_in(above, key) }
+    }
+  }
+}
+
 pub spec fn is_listed_by(history: History?, as_of: Date) -> Bool {
   history is some(found) and found.listing.entered <= as_of
 }

@@ -18,6 +18,11 @@ pub proof fn respelling_a_reference_changes_nothing(
     calendars.respelled_lines_are_judged_alike(a_lines, b_lines)
   }
 
+  claim every role: Role {
+    calendars.is_given_in(a_lines, as_of, role, name)
+      == calendars.is_given_in(b_lines, as_of, role, name)
+  }
+
   claim if calendars.parse(a) returns x and calendars.parse(b) returns y {
     render(x, as_of) == render(y, as_of)
   } by {
