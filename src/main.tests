@@ -133,6 +133,18 @@ fn refusing(error: Str) -> CommandResult {
   CommandResult { exit_code: 1, stderr: "hearings: {error}\n" }
 }
 
+test "a remark after a room or a judge is reported, and doesn't join its name" with scenarios {
+  (line, field) = each(
+    ("2027-01-05 | CV-1 | O-1 | room | 7 # leak", "7 # leak"),
+    ("2027-01-05 | CV-1 | O-1 | judge | Bell #", "Bell #"),
+    ("2027-01-25 | CV-2 | listing | 2027-02-10 | 7 | Ames # for now", "Ames # for now"),
+  )
+  with_tool(() => {
+    expect print_on_january_20("{listed}\n{line}\n", "--room 7")
+      == refusing("line 2: \"{field}\" holds a remark, and a remark needs its own line")
+  })
+}
+
 test "a case can't be listed again under another spelling" with scenarios {
   pasted = """
     2027-01-06 | CV-1\u{200e} | listing | 2027-02-10 | 4 | Ames
