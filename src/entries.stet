@@ -53,6 +53,13 @@ pub spec fn seen(field: Str) -> [Char] {
 // Whether this is the word "listing", in any capitals and with any spaces.
 spec fn spells_listing(name: Str) -> Bool { seen(Str(names.key_of(name))) == "listing".char_list() }
 
+// A remark begins with a `#` that's at the end, or before a space or a tab.
+pub spec fn holds_remark(name: Str) -> Bool {
+  any at, byte in name.bytes {
+    byte == '#' and (at + 1 == name.size or name[at + 1] is ' ' | '\t')
+  }
+}
+
 spec fn is_date(field: Str) -> Bool { time.parsed_date(field) is not none }
 
 // Whether a line's fields have one of the five forms in README.md.

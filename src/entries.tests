@@ -94,3 +94,30 @@ test "a name keeps the invisible characters that its script needs" {
   name = each("علی\u{200c}زاده", "葛\u{e0100}", "\u{200f}כהן")
   expect parse("2027-01-05 | C | O-2 | judge | {name}") == order(:judge(name))
 }
+
+table Piece      | text: Str {
+  hash           | "#"
+  space          | " "
+  tab            | "\t"
+  no_break_space | "\u{a0}"
+  digit          | "7"
+}
+
+test "a room or a judge is refused just if it holds a remark, and any other name may hold one" (
+  start: List<Piece>,
+  end: List<Piece>,
+) {
+  name = start.map(piece => piece.text).join("") + "x" + end.map(piece => piece.text).join("")
+  has_word_that_ends_in_hash = unicode.trim(name).words().any(word => word.ends_with("#"))
+  for line in [
+    "2027-01-05 | C | listing | 2027-03-01 |{name}| Ames",
+    "2027-01-05 | C | listing | 2027-03-01 | 4 |{name}",
+    "2027-01-05 | C | O-2 | room |{name}",
+    "2027-01-05 | C | O-2 | judge |{name}",
+  ] {
+    if has_word_that_ends_in_hash { expect parse(line) fails } else { expect parse(line) succeeds }
+  }
+
+  expect parse("2027-01-05 |{name}| listing | 2027-03-01 | 4 | Ames") succeeds
+  expect parse("2027-01-05 |{name}|{name}| vacate |{name}") succeeds
+}

@@ -240,3 +240,16 @@ pub proof fn respelled_lines_are_judged_alike(a: [Line], b: [Line]) {
     }
   }
 }
+
+spec fn is_free_of_remarks(history: History?) -> Bool {
+  History { listing, orders, .. } = history else return true
+  not entries.holds_remark(listing.room)
+    and not entries.holds_remark(listing.judge)
+    and every order in orders {
+      if order.action is :room(name) | :judge(name) { not entries.holds_remark(name) }
+    }
+}
+
+pub proof fn no_accepted_room_or_judge_holds_a_remark(file: [u8], key: names.Key) {
+  claim if parse(file) returns calendar { is_free_of_remarks(calendar.history(key)) }
+}
