@@ -32,6 +32,7 @@
     later.
 16. A list is printed only for a known room and judge, and no valid entry made after the chosen date
     affects whether they're known.
+17. No accepted room or judge holds a remark: a `#` at its end, or before a space or a tab.
 
 ## Other rules that a user would notice
 - Hearings are sorted by date, and then by the bytes of the case's name as its listing spells it.

@@ -144,7 +144,10 @@ The file is UTF-8 text, with one entry on each line:
 - The other words in capitals are names: any text without a `|`. Spaces around a field are ignored.
   No field may be empty, or hold only invisible characters. The grammar's own words are written in
   lower case.
-- Blank lines and lines that begin with `#` are skipped. A `#` anywhere else is ordinary text.
+- Blank lines and lines that begin with `#` are skipped.
+- A remark needs its own line, so a room or a judge can't end in `#`, or have a `#` before a plain
+  space or a tab. A `#` anywhere else is ordinary text, as in `Court #4`. So **`7 #leak` is taken
+  for a room's name,** and that hearing isn't on room 7's list.
 - No line may hold an ASCII control character other than a tab. A comment can't go on after U+0085,
   U+2028 or U+2029, since some editors show what follows those as a line of its own.
 - A case is listed once. Its listing may be anywhere above its orders, and not dated after them.
@@ -200,6 +203,7 @@ Proved, for any file and any chosen day:
   found under any spelling of its name, and keeps the spelling of its own line. Two files that
   differ only in how their orders spell those references are refused for the same lines, or else
   print the same calendars, lists and lookups.
+- **Remarks.** No accepted room or judge ends in `#`, or has one before a plain space or a tab.
 - **Past days.** No accepted listing or adjournment is for a day before it was entered. Vacating may
   still restore a date that has passed.
 - **Settings.** The date, room and judge follow the four rules above, and each is credited to the

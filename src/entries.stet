@@ -21,6 +21,7 @@ pub type Malformed =
   | empty_field(number: Int)
   | bad_date(Text)
   | unknown_action(Text)
+  | remark(Text)
 
 pub fn Malformed.message(self) -> Text {
   match self {
@@ -33,6 +34,7 @@ pub fn Malformed.message(self) -> Text {
     :empty_field(number) => "field {number} is empty"
     :bad_date(text) => "\"{text}\" isn't a real date in the form YYYY-MM-DD"
     :unknown_action(text) => "\"{text}\" isn't an action: expected adjourn, room, judge or vacate"
+    :remark(text) => "\"{text}\" holds a remark, and a remark needs its own line"
   }
 }
 
@@ -66,10 +68,17 @@ spec fn is_date(field: Str) -> Bool { time.parsed_date(field) is not none }
 spec fn are_well_formed(fields: [Str]) -> Bool {
   if fields.size < 5 or not is_date(fields[0]) { return false }
   if any field in fields { seen(field).is_empty() } { return false }
-  if fields[2] == "listing" { return fields.size == 6 and is_date(fields[3]) }
+  if fields[2] == "listing" {
+    return fields.size == 6
+      and is_date(fields[3])
+      and not holds_remark(fields[4])
+      and not holds_remark(fields[5])
+  }
+
   fields.size == 5 and not spells_listing(fields[2]) and match fields[3] {
     "adjourn" => is_date(fields[4])
-    "room" | "judge" | "vacate" => true
+    "room" | "judge" => not holds_remark(fields[4])
+    "vacate" => true
     else => false
   }
 }
@@ -125,7 +134,13 @@ pub fn parse(line: [u8]) -> Entry? {
 
   match split_fields(text) {
     [entered, case_name, "listing", date, room, judge] => {
-      listing = Listing { entered: parse_date(entered), date: parse_date(date), room, judge }
+      listing = Listing {
+        entered: parse_date(entered),
+        date: parse_date(date),
+        room: parse_room_or_judge(room),
+        judge: parse_room_or_judge(judge),
+      }
+
       Entry { case_name, body: :listing(listing) }
     }
     [entered, case_name, name, action, value] if not looks_like_listing(name) => {
@@ -183,11 +198,21 @@ fn looks_like_listing(name: Str) -> Bool {
 fn parse_action(action: Str, value: Str) -> WrittenAction {
   match action {
     "adjourn" => :adjourn(parse_date(value))
-    "room" => :room(value)
-    "judge" => :judge(value)
+    "room" => :room(parse_room_or_judge(value))
+    "judge" => :judge(parse_room_or_judge(value))
     "vacate" => :vacate(value)
     else => fail Malformed.unknown_action(action)
   }
+}
+
+fn parse_room_or_judge(text: Str) -> Str {
+  claim if holds_remark(text) { fails } else { succeeds and result == text }
+
+  if text.ends_with("#") or text.contains("# ") or text.contains("#\t") {
+    fail Malformed.remark(text)
+  }
+
+  text
 }
 
 fn parse_date(text: Str) -> Date { Date.parse(text) else fail Malformed.bad_date(text) }

@@ -121,3 +121,8 @@ test "a room or a judge is refused just if it holds a remark, and any other name
   expect parse("2027-01-05 |{name}| listing | 2027-03-01 | 4 | Ames") succeeds
   expect parse("2027-01-05 |{name}|{name}| vacate |{name}") succeeds
 }
+
+test "a # that's followed by anything else is part of the name" {
+  name = each("Court #4", "7 #leak", "#7", "7 #\u{a0}leak", "7 #\u{200b}")
+  expect parse("2027-01-05 | C | O-2 | room | {name}") == order(:room(name))
+}

@@ -90,13 +90,21 @@ fn resolved(above: [Fields], take entry: Fields) -> Fields {
   entry
 }
 
+fn has_remark(name: Str) -> Bool {
+  name.split('#').list()[1..].any(after => after == "" or after[0] is ' ' | '\t')
+}
+
 fn is_well_formed(fields: Fields) -> Bool {
   seen = fields.map(field => as_seen(field))
   if fields.size < 5 or seen.has("") or not is_date(fields[0]) { return false }
-  if fields[2] == "listing" { return fields.size == 6 and is_date(fields[3]) }
+  if fields[2] == "listing" {
+    return fields.size == 6 and is_date(fields[3]) and not fields[4..].any(name => has_remark(name))
+  }
+
   fields.size == 5 and not is_same_name(seen[2], "listing") and match fields[3] {
     "adjourn" => is_date(fields[4])
-    "room" | "judge" | "vacate" => true
+    "room" | "judge" => not has_remark(fields[4])
+    "vacate" => true
     else => false
   }
 }
