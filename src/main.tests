@@ -660,6 +660,30 @@ test "a name can't disturb a terminal from the table of moves" with scenarios {
   })
 }
 
+test "a right-to-left name is marked off from the cells beside it" with scenarios {
+  name = "\u{5db}\u{5d4}\u{5df}"
+  marked = "\u{200e}{name}\u{200e}"
+  input = """
+    {listed}
+    2027-01-05 | CV-1 | O-1 | judge | {name}
+    2027-01-08 | CV-1 | 2 | adjourn | 2027-03-01
+    """
+  with_tool(() => {
+    expect print_on_january_20(input, "--on 2027-02-10") == printing("""
+      Hearing list as known on 2027-01-20
+      For 2027-02-10
+
+      No hearings are on this list.
+
+      Moved off this list
+
+      Old date    Case  Old room  Old judge  Moved       By  Date        Room  Judge
+      2027-02-10  CV-1  4         {marked}        2027-01-08  2   2027-03-01  4     {marked}
+      """)
+    expect print_on_january_20(input, "--room {name}") == not_knowing("room", name)
+  })
+}
+
 test "a hearing can move off on the second day that there is, or on the last" with scenarios {
   (day, since) = each(
     ("0000-01-02", "0000-01-01"),
