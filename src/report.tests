@@ -383,3 +383,66 @@ test "a lookup matches the model on every day, in any spelling, with or without 
     }
   }
 }
+
+// Parts of a name, how a table shows each, and whether its cell then needs marks. They include both
+// ends of each right-to-left range, and the characters just outside it.
+table Piece     | written: Str               | shown: Str                 | needs_marks: Bool {
+  digit         | "7"                        | "7"                        | false
+  space         | " "                        | " "                        | false
+  wide          | "葛"                       | "葛"                       | false
+  override      | "\u{202e}"                 | "\u{fffd}"                 | false
+  own_marks     | "\u{200e}\u{200f}"         | ""                         | false
+  arabic_mark   | "\u{61c}"                  | ""                         | false
+  outside       | "\u{58f}\u{900}\u{fb1c}"   | "\u{58f}\u{900}\u{fb1c}"   | false
+  outside_forms | "\u{fe00}\u{fe6f}\u{fefd}" | "\u{fe00}\u{fe6f}\u{fefd}" | false
+  hebrew        | "\u{5db}"                  | "\u{5db}"                  | true
+  arabic_digit  | "\u{667}"                  | "\u{667}"                  | true
+  scripts_start | "\u{590}"                  | "\u{590}"                  | true
+  scripts_end   | "\u{8ff}"                  | "\u{8ff}"                  | true
+  forms_a_start | "\u{fb1d}"                 | "\u{fb1d}"                 | true
+  forms_a_end   | "\u{fdff}"                 | "\u{fdff}"                 | true
+  forms_b_start | "\u{fe70}"                 | "\u{fe70}"                 | true
+  forms_b_end   | "\u{fefc}"                 | "\u{fefc}"                 | true
+}
+
+// Each kind of page, for a file that has `part` in every column that can show a name.
+fn pages_with(part: Str) -> Text {
+  calendar = calendars.parse("""
+    2027-01-01 | C<{part}> | listing | 2027-03-01 | R<{part}> | J<{part}>
+    2027-01-01 | Plain | listing | 2027-03-01 | 4 | Ames
+    2027-01-02 | C<{part}> | 1<{part}> | adjourn | 2027-03-09
+    2027-01-02 | C<{part}> | 2<{part}> | room | S<{part}>
+    2027-01-02 | C<{part}> | 3<{part}> | judge | K<{part}>
+    2027-01-03 | C<{part}> | 4<{part}> | room | 7
+    2027-01-03 | C<{part}> | 5<{part}> | vacate | 4<{part}>
+    """)
+  day = january(5)
+  render(calendar, day)
+    + render_list(calendar, day, Choices { room: Name("R<{part}>") })
+    + render_list(calendar, day, Choices { judge: Name("K<{part}>") })
+    + (render_case(calendar, day, "C<{part}>") else panic("the case is listed"))
+}
+
+// Puts marks around each cell of a row that has a name from `pages_with`.
+fn with_marks(line: Str) -> Text {
+  if line.starts_with("For ") { return line }
+  line.split_text("  ")
+    .map(part => {
+      cell = part.trim()
+      if cell.has('<') { part.replace(cell, "\u{200e}{cell}\u{200e}") } else { "{part}" }
+    })
+    .join("  ")
+}
+
+test "just the cells that show right-to-left text get marks, which take no width" {
+  (first, second) = (each(Piece.all), each(Piece.all))
+  pages = pages_with("{first.written}-{second.written}")
+
+  // The layout is that of plain names of the same width.
+  shown = "{first.shown}-{second.shown}"
+  plain = "?".repeat(unicode.display_width(shown))
+  unmarked = pages_with(plain).replace(plain, shown)
+  needs_marks = first.needs_marks or second.needs_marks
+  expect pages.lines().map(line => "{line}")
+    == unmarked.lines().map(line => if needs_marks { with_marks(line) } else { "{line}" })
+}
