@@ -55,6 +55,6 @@
   editors save files that way.
 - A tab or another character in a name that could disturb a terminal is printed as U+FFFD, in the
   tables, in the second line of a list or a lookup, and in errors. All but the errors leave out the
-  invisible direction marks U+200E, U+200F and U+061C.
+  name's own invisible direction marks, U+200E, U+200F and U+061C.
 - A list's `--through` may be the same day as its `--on`, and its second line then gives both.
 - A hearing can move off a list after its own date has passed, since an order may be entered then.

@@ -180,6 +180,10 @@ judges by the same rule, and the tables show them as the file writes them.
   are one name, and the ligature `ﬁ` is `fi`, but the Turkish `Işık` and `IŞIK` are two.
 - The invisible characters are those that Unicode calls default-ignorable.
 
+In every table, a cell that shows a character in U+0590–U+08FF, U+FB1D–U+FDFF or U+FE70–U+FEFC has
+U+200E just before and after its text, so that a right-to-left name can't swap columns. The marks
+take no width. Second lines and errors get none.
+
 ## How a setting is worked out
 
 - Only what was entered on or before the chosen date counts.
@@ -239,10 +243,9 @@ Proved, for any file and any chosen day:
   failed and it exits with 3. But if a lookup finds nothing, or a list's room or judge isn't known, it
   writes one error, prints nothing else and exits with 2.
 
-The proofs take Stet's libraries as given for reading the command line and the file, for dates,
-spaces and invisible characters, and for turning rows into aligned text. They say nothing of a run
-that exhausts memory or is killed, as by a closed pipe. Apart from reading the file and working out
-a setting, they don't rule out a panic.
+The proofs take Stet's libraries as given for reading the command line and the file, and for dates,
+spaces and invisible characters. They say nothing of a run that exhausts memory or is killed, as by
+a closed pipe. Apart from reading the file and working out a setting, they don't rule out a panic.
 
 Only tested:
 
@@ -250,8 +253,8 @@ Only tested:
   word `listing`. Every rule above that matches names relies on this.
 - The second line of a list or a lookup, including that it names the right choices or case.
 - The text of each error, including that it shows the line number that was collected.
-- The alignment of the columns, and that no name can disturb a terminal from a table, a second line
-  or an error.
+- That rows are printed as aligned columns, with marks around right-to-left cells, and that no name
+  can disturb a terminal from a table, a second line or an error.
 - That each option is taken for the right choice, as `--room` is for the room, and that a wrong
   command line exits with 2.
 - Exit code 141.

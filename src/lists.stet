@@ -13,14 +13,13 @@ pub fn render_list(calendar: Calendar, as_of: Date, chosen: Choices) -> Text {
   spec start = if shown.fitting.is_empty() {
     heading + "No hearings are on this list.\n"
   } else {
-    heading + unicode.format_table(hearing_rows(shown.fitting), [])
+    heading + columns.format(hearing_rows(shown.fitting))
   }
 
   claim if shown.moved.is_empty() {
     result == start
   } else {
-    result
-      == start + moved_heading(chosen.since) + unicode.format_table(moved_rows(shown.moved), [])
+    result == start + moved_heading(chosen.since) + columns.format(moved_rows(shown.moved))
   }
 
   Tables { fitting, moved } = list_tables(calendar, as_of, chosen)
@@ -32,7 +31,7 @@ pub fn render_list(calendar: Calendar, as_of: Date, chosen: Choices) -> Text {
 
   page.add("\nMoved off this list")
   if chosen.since is some(day) { page.add(" since {day}") }
-  page + "\n\n" + unicode.format_table(moved_rows(moved), [])
+  page + "\n\n" + columns.format(moved_rows(moved))
 }
 
 spec fn is_on_list(calendar: Calendar, as_of: Date, chosen: Choices, hearing: Hearing) -> Bool {
@@ -130,9 +129,7 @@ fn choices_line(chosen: Choices) -> Text {
 
   if chosen.room is some(room) { parts.push("room {room.spelling}") }
   if chosen.judge is some(judge) { parts.push("judge {judge.spelling}") }
-
-  // As a table of one cell, it shows names just as the tables below it do.
-  unicode.format_table([["For " + parts.join(", ")]], [])
+  "For {columns.safe_text(parts.join(", "))}\n"
 }
 
 fn moved_rows(moved: [MovedHearing]) -> List<List<Text>> {

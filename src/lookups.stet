@@ -6,9 +6,8 @@ pub fn render_case(calendar: Calendar, as_of: Date, name: Str) -> Text? {
   // The page holds the rows of the hearing that was found and its orders, and nothing else.
   claim if find_hearing(calendar, as_of, name) is some(found) {
     heading = "Hearing calendar as known on ".bytes + time.date_text(as_of) + "\n"
-    start =
-      heading + case_line(found.case_name) + "\n" + unicode.format_table(hearing_rows([found]), [])
-    orders_part = unicode.format_table(order_rows([found], as_of), [])
+    start = heading + case_line(found.case_name) + "\n" + columns.format(hearing_rows([found]))
+    orders_part = columns.format(order_rows([found], as_of))
     result is some(page)
       and if all_order_cells([found], as_of).is_empty() {
         page == start
@@ -39,5 +38,4 @@ fn find_hearing(calendar: Calendar, as_of: Date, name: Str) -> Hearing? {
   Hearing { case_name: docket.case_name, setting, docket }
 }
 
-// As a table of one cell, it shows the name just as the tables below it do.
-fn case_line(case_name: Str) -> Text { unicode.format_table([["For case {case_name}"]], []) }
+fn case_line(case_name: Str) -> Text { "For case {columns.safe_text(case_name)}\n" }

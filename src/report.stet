@@ -8,9 +8,9 @@ part proofs/later_entries
 part proofs/respelling
 
 import time { Date }
-import unicode
 import ./calendars { Calendar }
 import ./choices { Choices, Dates, Role }
+import ./columns
 import ./day_sets
 import ./dockets { Docket }
 import ./hearings { Action, Order, Setting }
@@ -26,8 +26,8 @@ pub fn render(calendar: Calendar, as_of: Date) -> Text {
   claim if shown.is_empty() {
     result == heading + "No hearings were listed.\n"
   } else {
-    start = heading + unicode.format_table(hearing_rows(shown), [])
-    orders_part = unicode.format_table(order_rows(shown, as_of), [])
+    start = heading + columns.format(hearing_rows(shown))
+    orders_part = columns.format(order_rows(shown, as_of))
     if all_order_cells(shown, as_of).is_empty() {
       result == start
     } else {
@@ -99,7 +99,7 @@ fn known_hearings(calendar: Calendar, as_of: Date) -> List<Hearing> {
   known
 }
 
-fn hearings_table(known: [Hearing]) -> Text { unicode.format_table(hearing_rows(known), []) }
+fn hearings_table(known: [Hearing]) -> Text { columns.format(hearing_rows(known)) }
 
 fn hearing_rows(known: [Hearing]) -> List<List<Text>> {
   claim result == [hearing_headings()] + known.map(hearing_cells)
@@ -135,7 +135,7 @@ fn orders_table(known: [Hearing], as_of: Date) -> Text {
   proved require every hearing in known { has_right_setting(hearing, as_of) }
 
   rows = order_rows(known, as_of)
-  if rows.size == 1 { "" } else { "\n" + unicode.format_table(rows, []) }
+  if rows.size == 1 { "" } else { "\n" + columns.format(rows) }
 }
 
 fn order_rows(known: [Hearing], as_of: Date) -> List<List<Text>> {

@@ -1,6 +1,7 @@
 // Compares the whole printed calendar, and each list and lookup, with a slow model, which calls
 // none of the program's code.
 import tasks
+import unicode
 import ./choices { Name }
 import ./helpers { Spelling, january, march }
 
