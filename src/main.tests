@@ -133,6 +133,23 @@ fn refusing(error: Str) -> CommandResult {
   CommandResult { exit_code: 1, stderr: "hearings: {error}\n" }
 }
 
+test "the blank Braille character is invisible in a name, but is still printed" with scenarios {
+  with_tool(() => {
+    refused = print_on_january_20("{listed}\n2027-01-05 | CV-1 | listing\u{2800} | room | 7\n")
+    expect refused.exit_code == 1 and refused.stdout == ""
+    expect refused.stderr.starts_with("hearings: line 2: expected ")
+
+    input = "2027-01-04 | CV-1 | listing | 2027-02-10 | 7\u{2800} | Ames"
+    expect print_on_january_20(input, "--room 7 --judge '\u{2800}Ames'") == printing("""
+      Hearing list as known on 2027-01-20
+      For room 7, judge \u{2800}Ames
+
+      Date        Case  Room  Judge  Date from  Room from  Judge from
+      2027-02-10  CV-1  7\u{2800}    Ames   listing    listing    listing
+      """)
+  })
+}
+
 test "a remark after a room or a judge is reported, and doesn't join its name" with scenarios {
   (line, field) = each(
     ("2027-01-05 | CV-1 | O-1 | room | 7 # leak", "7 # leak"),
