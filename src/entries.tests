@@ -1,4 +1,4 @@
-import ./helpers { chars_with, january, march }
+import ./helpers { chars_with, invisible_chars, january, march }
 
 test "a listing, whose names may hold spaces" {
   listing = Listing { entered: january(4), date: march(1), room: "Annex #2", judge: "Inés Ruiz" }
@@ -50,10 +50,7 @@ test "other malformed lines" {
   expect parse([0xff]) fails :not_utf8
 }
 
-// Each character that Unicode says is invisible or a space.
-fn unseen_chars() -> List<Char> {
-  chars_with("Default_Ignorable_Code_Point") + chars_with("White_Space")
-}
+fn unseen_chars() -> List<Char> { invisible_chars() + chars_with("White_Space") }
 
 test "no field may look empty" {
   fields = each(

@@ -64,9 +64,10 @@ fn is_date(text: Str) -> Bool {
   1 <= m <= 12 and 1 <= d <= [31, february, 31, 30, 31, 30, 31, 31, 30, 31, 30, 31][m - 1]
 }
 
+fn is_invisible(char: Char) -> Bool { Int(char) == 0x2800 or unicode.is_default_ignorable(char) }
+
 fn as_seen(text: Str) -> Text {
-  chars =
-    text.char_list().filter(char => not (char.is_space() or unicode.is_default_ignorable(char)))
+  chars = text.char_list().filter(char => not (char.is_space() or is_invisible(char)))
   chars.map(char => "{char}").join("")
 }
 
@@ -74,8 +75,7 @@ fn as_seen(text: Str) -> Text {
 fn is_same_name(a: Str, b: Str) -> Bool { caseless(a) == caseless(b) }
 
 fn caseless(name: Str) -> Text {
-  shown =
-    name.char_list().map(char => if unicode.is_default_ignorable(char) { "" } else { "{char}" })
+  shown = name.char_list().map(char => if is_invisible(char) { "" } else { "{char}" })
   unicode.nfd(unicode.fold_full(unicode.nfd(without_spaces(shown.join("")))))
 }
 

@@ -17,8 +17,10 @@ pub fn chars_with(property: Str) -> List<Char> {
   chars
 }
 
+pub fn invisible_chars() -> List<Char> { chars_with("Default_Ignorable_Code_Point") + ['\u{2800}'] }
+
 // Ways to write the same name.
-pub type Spelling = unchanged | upper | lower | accents_apart | marked | padded
+pub type Spelling = unchanged | upper | lower | accents_apart | marked | padded | blanked
 
 pub fn Spelling.apply(self, name: Str) -> Text {
   match self {
@@ -28,5 +30,6 @@ pub fn Spelling.apply(self, name: Str) -> Text {
     :accents_apart => unicode.nfd(name)
     :marked => unicode.nfd(name).char_list().map(char => "{char}\u{200e}").join("")
     :padded => "\u{200b} {name}\u{a0}\u{feff}"
+    :blanked => "\u{2800} " + unicode.nfd(name).char_list().map(char => "{char}\u{2800}").join("")
   }
 }

@@ -468,10 +468,12 @@ test "a wrong choice exits with 2, and its option is named" with scenarios {
     ("--on 2027-02-10 --through 2027-02-09", "--through is before --on"),
     ("--on 2027-02-30", "--on"),
     ("--on 2027-02-10 --through tomorrow", "--through"),
-    ("--room ''", "--room"),
-    ("--room ' \u{a0}'", "--room"),
-    ("--judge ''", "--judge"),
-    ("--judge '\u{200b} \u{200e}'", "--judge"),
+    ("--room ''", "--room: can't be empty or invisible"),
+    ("--room ' \u{a0}'", "--room: can't be empty or invisible"),
+    ("--judge ''", "--judge: can't be empty or invisible"),
+    ("--judge '\u{200b} \u{200e}'", "--judge: can't be empty or invisible"),
+    ("--room '\u{2800}'", "--room: can't be empty or invisible"),
+    ("--judge '\u{2800} \u{200b}'", "--judge: can't be empty or invisible"),
     ("--room 4 --since 2027-01-20", "--since is after --as-of"),
     ("--since 2027-01-10", "--since needs --on, --room or --judge"),
     ("--room 4 --since 2027-1-10", "--since"),
@@ -484,6 +486,7 @@ test "a wrong choice exits with 2, and its option is named" with scenarios {
     ("--case ''", "--case: can't be empty or invisible"),
     ("--case ' '", "--case: can't be empty or invisible"),
     ("--case '\u{200b} \u{200e}'", "--case: can't be empty or invisible"),
+    ("--case '\u{2800}'", "--case: can't be empty or invisible"),
     ("--case CV-1 --case=CV-1", "--case was given twice"),
     ("--case CV-1 --on 2027-02-10", "--case can't be used with --on, --room or --judge"),
     ("--room 4 --case CV-1", "--case can't be used with --on, --room or --judge"),

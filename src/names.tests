@@ -1,4 +1,4 @@
-import ./helpers { chars_with }
+import ./helpers { invisible_chars }
 
 test "capitals, spaces at either end and the form of an accent don't count" {
   (a, b) = each(
@@ -13,7 +13,7 @@ test "capitals, spaces at either end and the form of an accent don't count" {
 }
 
 test "no invisible character counts, even beyond a space or between a letter and its accent" {
-  for char in chars_with("Default_Ignorable_Code_Point") {
+  for char in invisible_chars() {
     expect key("{char} P{char}en{char}\u{303}a {char}") == key("Pe\u{f1}a")
   }
 }
@@ -36,6 +36,7 @@ test "everything else counts, and letters that resemble each other stay differen
     ("CV-1", "\u{421}V-1"),
     ("CV-1", "\u{ff23}V-1"),
     ("O-2", "O-²"),
+    ("O-2", "O-2\u{2801}"),
   )
   expect key(a) != key(b)
 }
