@@ -178,7 +178,8 @@ judges by the same rule, and the tables show them as the file writes them.
   listed twice under names that differ in that way.
 - Capitals follow Unicode's rules for no particular language. So `Straße`, `STRASSE` and `Strasse`
   are one name, and the ligature `ﬁ` is `fi`, but the Turkish `Işık` and `IŞIK` are two.
-- The invisible characters are those that Unicode calls default-ignorable.
+- The invisible characters are those that Unicode calls default-ignorable, and the blank Braille
+  pattern, U+2800.
 
 In every table, a cell that shows a character in U+0590–U+08FF, U+FB1D–U+FDFF or U+FE70–U+FEFC has
 U+200E just before and after its text, so that a right-to-left name can't swap columns. The marks

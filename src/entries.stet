@@ -49,7 +49,9 @@ spec fn has_line_break(text: Str) -> Bool {
 
 // The characters of a field that a reader can see.
 pub spec fn seen(field: Str) -> [Char] {
-  field.char_list().filter(char => not char.is_space() and not unicode.is_default_ignorable(char))
+  field.char_list().filter(
+    char => not char.is_space() and not unicode.is_default_ignorable(char) and char != '\u{2800}'
+  )
 }
 
 // Whether this is the word "listing", in any capitals and with any spaces.
@@ -177,9 +179,7 @@ fn split_fields(text: Str) -> List<Str> {
   fields
 }
 
-fn is_visible(char: Char) -> Bool {
-  not char.is_space() and not unicode.is_default_ignorable(char)
-}
+fn is_visible(char: Char) -> Bool { not char.is_space() and not names.is_invisible(char) }
 
 pub fn looks_empty(field: Str) -> Bool {
   claim result == seen(field).is_empty()

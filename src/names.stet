@@ -28,6 +28,9 @@ fn normalized(name: Str) -> Text {
   if name.bytes.is_ascii() { return unicode.trim(name).lower_ascii() }
 
   // Invisible characters go first, since one could shield a space or part a letter from its accent.
-  visible = name.char_list().filter(char => not unicode.is_default_ignorable(char))
+  visible = name.char_list().filter(char => not is_invisible(char))
   unicode.name_key(Text.from_chars(visible))
 }
+
+// U+2800 is the Braille pattern with no dots, which Unicode doesn't call ignorable.
+pub fn is_invisible(char: Char) -> Bool { unicode.is_default_ignorable(char) or char == '\u{2800}' }
