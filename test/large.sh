@@ -18,6 +18,23 @@ awk 'BEGIN {
 row='^2027-04-01  C[0-9]* *7  *Ames  *2027-01-04  V  *2027-03-01  7  *Ames$'
 [ "$(grep -c "$row" out)" = 100000 ]
 
+# They moved on the day of --since, so it shows them all too.
+"$PROGRAM" wide --as-of 2027-01-04 --on 2027-04-01 --since 2027-01-04 > out
+[ "$(grep -c "$row" out)" = 100000 ]
+
+# Every entry has to be looked at before a judge is called unknown.
+code=0
+"$PROGRAM" wide --as-of 2027-01-04 --room 7 --judge Amse > out 2> err || code=$?
+[ "$code" = 2 ]
+[ ! -s out ]
+[ "$(cat err)" = 'hearings: --judge: no judge is named Amse' ]
+
+# Each row has marks around its Hebrew judge.
+sed 's/Ames/כהן/' wide > hebrew
+"$PROGRAM" hebrew --as-of 2027-01-04 > out
+mark=$(printf '\342\200\216')
+[ "$(grep -cF "  7     ${mark}כהן${mark}    listing" out)" = 100000 ]
+
 # A lookup has one of them, and none of those whose names begin with its own.
 "$PROGRAM" wide --as-of 2027-01-04 --case c1 > out
 cat > expected <<'END'
