@@ -1,11 +1,9 @@
 # Notes
 
 ## Open questions about the spec
-- What should `--case` do for a case whose listing was entered after the chosen date? Its ticket
-  refuses only a case that isn't "in the file", which suggests an empty calendar for this one. But a
-  later entry would then decide whether a calendar is shown, and how its second line is spelled,
-  against rule 1. So rule 1 is kept: the lookup exits with 2 and "no case is named …", just as it
-  would have on that date.
+- Does a `#` begin a remark if a no-break space or an invisible character follows it? The ticket
+  says "a space or tab", which is taken to mean U+0020 or U+0009. So `7 # leak` with a no-break
+  space after its `#` is still a room's name, though it looks just like one that's refused.
 
 ## Rules that must always hold
 1. Nothing entered after the chosen date influences the calendar shown, whole or for one case.

@@ -140,7 +140,9 @@ The file is UTF-8 text, with one entry on each line:
 
 - ENTERED is the day that the entry was made. Dates are written YYYY-MM-DD. The program never looks
   at today's date, so it can't catch an entry that's dated far in the future. One that's entered as
-  2072 for 2027 is accepted, and is on no calendar before 2072.
+  2072 for 2027 is accepted, and is on no calendar before 2072. **Last year's number can go uncaught
+  too.** A listing with 2026 for 2027 in both its dates is missing from its day's list, and an order
+  that's entered as 2026 can lose to an older one.
 - The other words in capitals are names: any text without a `|`. Spaces around a field are ignored.
   No field may be empty, or hold only invisible characters. The grammar's own words are written in
   lower case.
@@ -151,6 +153,8 @@ The file is UTF-8 text, with one entry on each line:
 - No line may hold an ASCII control character other than a tab. A comment can't go on after U+0085,
   U+2028 or U+2029, since some editors show what follows those as a line of its own.
 - A case is listed once. Its listing may be anywhere above its orders, and not dated after them.
+  No order can bring a hearing before its listing's date, so **a listing for too late a day is
+  mended only by editing it,** which changes earlier days' calendars too.
 - An order's name must be new to its case, and can't be `listing` in any capitals, even with spaces
   or invisible characters added.
 - A listing or an adjournment can't be for a day before its own ENTERED. The same day is allowed. To
@@ -265,15 +269,17 @@ Two slow, separate models also check the program. One judges which lines of gene
 files are bad, and the other writes out the calendars, lists and lookups of generated files.
 
 The whole file is held in memory. One with a million entries takes one or two seconds and 600 to
-950 MB. Each adjournment is checked against all of its own case's orders, so 1,000 adjournments of a
-single case take 0.01 seconds, 30,000 about three, and 60,000 about fifteen. Every row is padded to
-the longest name in its column, so one name of 5,000 letters among 100,000 cases takes 1 GB.
+950 MB, and one with four million takes 7 seconds. Each adjournment is checked against all of its
+own case's orders, so 1,000 adjournments of a single case take 0.01 seconds, 30,000 about three, and
+60,000 about fifteen. Every row is padded to the longest name in its column, so one name of 5,000
+letters among 100,000 cases takes 1 GB.
 
 A day's list from a million entries typically takes half a second, or under half as long as their
 calendar. It comes near the calendar's time if almost every hearing is on it, or if one case has
-most of the orders, and can then take up to about 15% longer. One contrived shape is far slower: a
+most of the orders, and can then take up to about 25% longer. One contrived shape is far slower: a
 chain of cancellations on different days, each link of which is vacated again after the chain's end.
-With 15,000 links that takes 0.7 seconds, and with 50,000 about eight.
+With 50,000 links that takes 9 seconds if they're all vacated again on one day, and 21 to 24 if
+that's done one a day, last link first.
 
 A lookup from a million entries takes about half as long as their calendar, since the whole file is
 still checked. If the case has nearly all of the orders, the two take the same time.
