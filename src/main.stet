@@ -147,10 +147,12 @@ fn print_calendar(take file: List<u8>, as_of: Date, view: View) -> u8 {
   } by {
     if view is :list(chosen) {
       if chosen.room is some(room) {
+        // `page` asks the calendar, which knows just the rooms that the lines give.
         calendars.known_names_come_from_lines(old file, as_of, :room, room)
       }
 
       if chosen.judge is some(judge) {
+        // The same goes for judges.
         calendars.known_names_come_from_lines(old file, as_of, :judge, judge)
       }
     }
