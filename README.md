@@ -245,8 +245,8 @@ Proved, for any file and any chosen day:
   calendar has no such case. Every spelling of the same name prints the same calendar, or none.
 - **The command.** It opens the file that was named. Unless reading fails or the file is refused, it
   prints all of the calendar, list or lookup that was asked for and exits with 0, or else the write
-  failed and it exits with 3. But if a lookup finds nothing, or a list's room or judge isn't known, it
-  writes one error, prints nothing else and exits with 2.
+  failed and it exits with 3. But if a lookup finds nothing, or a list's room or judge isn't known,
+  it writes one error, prints nothing else and exits with 2.
 
 The proofs take Stet's libraries as given for reading the command line and the file, and for dates,
 spaces and invisible characters. They say nothing of a run that exhausts memory or is killed, as by
