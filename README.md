@@ -149,7 +149,8 @@ The file is UTF-8 text, with one entry on each line:
 - Blank lines and lines that begin with `#` are skipped.
 - A remark needs its own line, so a room or a judge can't end in `#`, or have a `#` before a plain
   space or a tab. A `#` anywhere else is ordinary text, as in `Court #4`. So **`7 #leak` is taken
-  for a room's name,** and that hearing isn't on room 7's list.
+  for a room's name,** and that hearing isn't on room 7's list. A `#` before a no-break space or an
+  invisible character stays part of the name too, though it can look just like a remark.
 - No line may hold an ASCII control character other than a tab. A comment can't go on after U+0085,
   U+2028 or U+2029, since some editors show what follows those as a line of its own.
 - A case is listed once. Its listing may be anywhere above its orders, and not dated after them.
