@@ -17,11 +17,25 @@ fn with_tool(scene: fn()) {
   scenarios.run(main, autostart: false, files: [("in", sample)], scene)
 }
 
+// Runs the command with `file` as its standard input.
+fn run(file: Str, as_of: Str, options: Str = "") -> CommandResult {
+  run_command("- --as-of {as_of} {options}", input: file)
+}
+
 fn printing(lines: Str) -> CommandResult { CommandResult { stdout: "{lines}\n" } }
+
+fn refusing(error: Str) -> CommandResult {
+  CommandResult { exit_code: 1, stderr: "hearings: {error}\n" }
+}
+
+// `kind` is "case", "room" or "judge".
+fn not_knowing(kind: Str, name: Str) -> CommandResult {
+  CommandResult { exit_code: 2, stderr: "hearings: --{kind}: no {kind} is named {name}\n" }
+}
 
 test "before any case was listed" with scenarios {
   with_tool(() => {
-    expect run_command("in --as-of 2027-01-03") == printing("""
+    expect run(sample, "2027-01-03") == printing("""
       Hearing calendar as known on 2027-01-03
 
       No hearings were listed.
@@ -31,7 +45,7 @@ test "before any case was listed" with scenarios {
 
 test "before any order" with scenarios {
   with_tool(() => {
-    expect run_command("- --as-of 2027-01-04", input: sample) == printing("""
+    expect run(sample, "2027-01-04") == printing("""
       Hearing calendar as known on 2027-01-04
 
       Date        Case    Room  Judge  Date from  Room from  Judge from
@@ -43,7 +57,7 @@ test "before any order" with scenarios {
 
 test "after an adjournment is vacated" with scenarios {
   with_tool(() => {
-    expect run_command("in --as-of 2027-01-19") == printing("""
+    expect run(sample, "2027-01-19") == printing("""
       Hearing calendar as known on 2027-01-19
 
       Date        Case    Room  Judge      Date from  Room from  Judge from
@@ -61,7 +75,7 @@ test "after an adjournment is vacated" with scenarios {
 
 test "after that cancellation is vacated" with scenarios {
   with_tool(() => {
-    expect run_command("in --as-of 2027-01-20") == printing("""
+    expect run(sample, "2027-01-20") == printing("""
       Hearing calendar as known on 2027-01-20
 
       Date        Case    Room  Judge      Date from  Room from  Judge from
@@ -81,7 +95,7 @@ test "after that cancellation is vacated" with scenarios {
 test "an order that another has replaced is shown as superseded" with scenarios {
   input = "{sample}\n2027-01-21 | CV-101 | O-6 | room | 9\n"
   with_tool(() => {
-    stdout = run_command("- --as-of 2027-01-21", input: input).stdout
+    stdout = run(input, "2027-01-21").stdout
     expect stdout.contains("CV-101  O-2    2027-01-11  room 7                 superseded\n")
     expect stdout.contains("CV-101  O-6    2027-01-21  room 9                 in force\n")
   })
@@ -95,8 +109,7 @@ test "bad entries stop the calendar, even if they're dated after the chosen day"
 
     """
   with_tool(() => {
-    expect run_command("- --as-of 2027-01-10", input: input)
-      == CommandResult { exit_code: 1, stderr }
+    expect run(input, "2027-01-10") == CommandResult { exit_code: 1, stderr }
   })
 }
 
@@ -105,8 +118,7 @@ test "an order that an editor shows below a comment isn't skipped with it" with 
   stderr =
     "hearings: line 8: the comment has a Unicode line break in it, which could hide an entry\n"
   with_tool(() => {
-    expect run_command("- --as-of 2027-01-21", input: input)
-      == CommandResult { exit_code: 1, stderr }
+    expect run(input, "2027-01-21") == CommandResult { exit_code: 1, stderr }
   })
 }
 
@@ -117,7 +129,7 @@ test "invisible characters can't blank a room, or pass an order off as the listi
     2027-01-05 | A | listing\u{200e} | adjourn | 2027-04-01
     """
   with_tool(() => {
-    refused = run_command("- --as-of 2027-01-05", input: input)
+    refused = run(input, "2027-01-05")
     expect refused.exit_code == 1 and refused.stdout == ""
     expect refused.stderr.starts_with(
       "hearings: line 2: field 5 is empty\nhearings: line 3: expected "
@@ -125,22 +137,14 @@ test "invisible characters can't blank a room, or pass an order off as the listi
   })
 }
 
-fn print_on_january_20(input: Str, options: Str = "") -> CommandResult {
-  run_command("- --as-of 2027-01-20 {options}", input: input)
-}
-
-fn refusing(error: Str) -> CommandResult {
-  CommandResult { exit_code: 1, stderr: "hearings: {error}\n" }
-}
-
 test "the blank Braille character is invisible in a name, but is still printed" with scenarios {
   with_tool(() => {
-    refused = print_on_january_20("{listed}\n2027-01-05 | CV-1 | listing\u{2800} | room | 7\n")
+    refused = run("{listed}\n2027-01-05 | CV-1 | listing\u{2800} | room | 7\n", "2027-01-20")
     expect refused.exit_code == 1 and refused.stdout == ""
     expect refused.stderr.starts_with("hearings: line 2: expected ")
 
     input = "2027-01-04 | CV-1 | listing | 2027-02-10 | 7\u{2800} | Ames"
-    expect print_on_january_20(input, "--room 7 --judge '\u{2800}Ames'") == printing("""
+    expect run(input, "2027-01-20", "--room 7 --judge '\u{2800}Ames'") == printing("""
       Hearing list as known on 2027-01-20
       For room 7, judge \u{2800}Ames
 
@@ -157,7 +161,7 @@ test "a remark after a room or a judge is reported, and doesn't join its name" w
     ("2027-01-25 | CV-2 | listing | 2027-02-10 | 7 | Ames # for now", "Ames # for now"),
   )
   with_tool(() => {
-    expect print_on_january_20("{listed}\n{line}\n", "--room 7")
+    expect run("{listed}\n{line}\n", "2027-01-20", "--room 7")
       == refusing("line 2: \"{field}\" holds a remark, and a remark needs its own line")
   })
 }
@@ -173,8 +177,8 @@ test "a case can't be listed again under another spelling" with scenarios {
     2027-01-07 | PEN\u{303}A V. ROE | listing | 2027-02-17 | 2 | Bell
     """
   with_tool(() => {
-    expect print_on_january_20(pasted) == refusing(`line 2: case "CV-1" is already listed`)
-    expect print_on_january_20(retyped)
+    expect run(pasted, "2027-01-20") == refusing(`line 2: case "CV-1" is already listed`)
+    expect run(retyped, "2027-01-20")
       == refusing("line 3: case \"PEN\u{303}A V. ROE\" is already listed")
   })
 }
@@ -187,7 +191,7 @@ test "an order's name can't be used again under another spelling" with scenarios
     2027-01-09 | CV-1 | O-2 | vacate | o-1
     """
   with_tool(() => {
-    expect print_on_january_20(input) == refusing(`line 3: this case already has an order "o-1"`)
+    expect run(input, "2027-01-20") == refusing(`line 3: this case already has an order "o-1"`)
   })
 }
 
@@ -199,7 +203,7 @@ test "any spelling finds a case or an order, and the tables show its own" with s
     2027-01-09 | C\u{200b}V-1 | O-3 | vacate | o-1A
     """
   with_tool(() => {
-    expect print_on_january_20(input) == printing("""
+    expect run(input, "2027-01-20") == printing("""
       Hearing calendar as known on 2027-01-20
 
       Date        Case  Room  Judge  Date from  Room from  Judge from
@@ -222,7 +226,7 @@ test "accents and inner spaces tell cases apart, and they sort as they're listed
     2027-01-07 | CV 1 | O-1 | room | 9
     """
   with_tool(() => {
-    expect print_on_january_20(input) == printing("""
+    expect run(input, "2027-01-20") == printing("""
       Hearing calendar as known on 2027-01-20
 
       Date        Case  Room  Judge  Date from  Room from  Judge from
@@ -243,7 +247,7 @@ test "a hearing can't be listed for a day before its entry" with scenarios {
     2027-01-06 | CV-1 | listing | 2026-02-10 | 4 | Ames
     """
   with_tool(() => {
-    expect print_on_january_20(input)
+    expect run(input, "2027-01-20")
       == refusing("line 2: the hearing's date, 2026-02-10, is before the entry's own, 2027-01-06")
   })
 }
@@ -254,7 +258,7 @@ test "nor adjourned to one, even if the order is dated after the chosen day" wit
     2027-01-06 | CV-1 | O-1 | adjourn | 2027-01-05
     """
   with_tool(() => {
-    expect run_command("- --as-of 2026-12-01", input: input)
+    expect run(input, "2026-12-01")
       == refusing("line 2: the hearing's date, 2027-01-05, is before the entry's own, 2027-01-06")
   })
 }
@@ -267,7 +271,7 @@ test "a hearing may be set for the same day, and other orders may follow it" wit
     2027-01-08 | CV-1 | O-3 | vacate | O-1
     """
   with_tool(() => {
-    expect print_on_january_20(input) == printing("""
+    expect run(input, "2027-01-20") == printing("""
       Hearing calendar as known on 2027-01-20
 
       Date        Case  Room  Judge  Date from  Room from  Judge from
@@ -284,9 +288,9 @@ test "a hearing may be set for the same day, and other orders may follow it" wit
 // A tab, the C1 controls NEL and CSI, a line separator, and a direction override and isolate.
 const disturbing: List<Char> = ['\t', '\u{85}', '\u{9b}', '\u{2028}', '\u{202e}', '\u{2066}']
 
-// Prints a file that has `mark` in each kind of name, and in each column that can show one.
-fn print_names_with(mark: Str) -> CommandResult {
-  run_command("- --as-of 2027-01-09", input: """
+// A file that has `mark` in each kind of name, and in each column that can show one.
+fn names_with(mark: Str) -> Text {
+  """
     2027-01-04 | C{mark}1 | listing | 2027-03-01 | R{mark}1 | J{mark}1
     2027-01-04 | C{mark}2 | listing | 2027-03-01 | R{mark}1 | J{mark}1
     2027-01-05 | C{mark}2 | O{mark}1 | adjourn | 2027-03-09
@@ -294,7 +298,7 @@ fn print_names_with(mark: Str) -> CommandResult {
     2027-01-05 | C{mark}2 | O{mark}3 | judge | J{mark}2
     2027-01-05 | C{mark}2 | O{mark}4 | room | R{mark}3
     2027-01-05 | C{mark}2 | O{mark}5 | vacate | O{mark}4
-    """)
+    """
 }
 
 test "a name can't disturb a terminal from the tables" with scenarios {
@@ -313,9 +317,12 @@ test "a name can't disturb a terminal from the tables" with scenarios {
       C?2   O?4    2027-01-05  room R?3               vacated by O?5
       C?2   O?5    2027-01-05  vacate O?4             in force
       """.replace("?", "\u{fffd}")
-    for char in disturbing { expect print_names_with("{char}") == printing(expected) }
+    for char in disturbing {
+      expect run(names_with("{char}"), "2027-01-09") == printing(expected)
+    }
+
     for mark in ["\u{200e}", "\u{200f}", "\u{61c}"] {
-      expect print_names_with(mark) == print_names_with("")
+      expect run(names_with(mark), "2027-01-09") == run(names_with(""), "2027-01-09")
     }
   })
 }
@@ -346,9 +353,16 @@ test "a name can't disturb a terminal from an error" with scenarios {
     """.replace("?", "\u{fffd}")
   with_tool(() => {
     for char in disturbing + ['\u{200e}'] {
-      expect run_command("- --as-of 2027-01-09", input: input.replace("?", "{char}"))
+      expect run(input.replace("?", "{char}"), "2027-01-09")
         == CommandResult { exit_code: 1, stderr }
     }
+  })
+}
+
+test "a file that's named is read as standard input is" with scenarios {
+  as_of = each("2027-01-03", "2027-01-19", "2027-01-20")
+  with_tool(() => {
+    expect run_command("in --as-of {as_of}") == run(sample, as_of)
   })
 }
 
@@ -384,7 +398,7 @@ const two_days = """
 test "a day's list has that day's hearings, including one that's back, and no orders"
     with scenarios {
   with_tool(() => {
-    expect run_command("- --as-of 2027-01-20 --on 2027-02-10", input: two_days) == printing("""
+    expect run(two_days, "2027-01-20", "--on 2027-02-10") == printing("""
       Hearing list as known on 2027-01-20
       For 2027-02-10
 
@@ -403,7 +417,7 @@ test "a list may be empty, as for a room that only a vacated order gives" with s
     2027-01-05 | CV-1 | O-2 | vacate | O-1
     """
   with_tool(() => {
-    expect print_on_january_20(input, "--room 'COURT #4'") == printing("""
+    expect run(input, "2027-01-20", "--room 'COURT #4'") == printing("""
       Hearing list as known on 2027-01-20
       For room COURT #4
 
@@ -418,13 +432,12 @@ test "a list's choices are shown in a fixed order, trimmed, and safe for a termi
     for char in disturbing {
       typed = "--judge ' A{char}B\u{200e}\u{a0}' --room '\t4{char}b ' --through 2027-02-10"
       input = "2027-01-04 | A | listing | 2027-03-01 | 4{char}b | A{char}B"
-      expect run_command("- --as-of 2027-01-10 {typed} --on 2027-02-10", input: input)
-        == printing("""
-          Hearing list as known on 2027-01-10
-          For 2027-02-10 through 2027-02-10, room 4\u{fffd}b, judge A\u{fffd}B
+      expect run(input, "2027-01-10", "{typed} --on 2027-02-10") == printing("""
+        Hearing list as known on 2027-01-10
+        For 2027-02-10 through 2027-02-10, room 4\u{fffd}b, judge A\u{fffd}B
 
-          No hearings are on this list.
-          """)
+        No hearings are on this list.
+        """)
     }
   })
 }
@@ -436,7 +449,7 @@ test "a room's dash isn't a hyphen, and its no-break space isn't a plain one" wi
     2027-01-04 | C | listing | 2027-02-10 | Hall\u{a0}4-B | Ames
     """
   with_tool(() => {
-    expect run_command("- --as-of 2027-01-04 --room 'hall 4-b'", input: input) == printing("""
+    expect run(input, "2027-01-04", "--room 'hall 4-b'") == printing("""
       Hearing list as known on 2027-01-04
       For room hall 4-b
 
@@ -455,7 +468,7 @@ test "a bad entry stops a list, even if it's later and about a case that isn't o
     """
   with_tool(() => {
     for choice in ["--on 2027-02-10", "--room 9", "--judge Amse"] {
-      expect run_command("- --as-of 2027-01-19 {choice}", input: input)
+      expect run(input, "2027-01-19", choice)
         == refusing(`line 3: this case has no valid order "O-9" above this line`)
     }
   })
@@ -495,7 +508,7 @@ test "a wrong choice exits with 2, and its option is named" with scenarios {
     ("--case CV-1 --since 2027-01-10", "--since needs --on, --room or --judge"),
   )
   with_tool(() => {
-    refused = run_command("- --as-of 2027-01-19 {arguments}", input: two_days)
+    refused = run(two_days, "2027-01-19", arguments)
     expect refused.exit_code == 2 and refused.stdout == ""
     expect refused.stderr.starts_with("hearings: {error}")
   })
@@ -503,8 +516,8 @@ test "a wrong choice exits with 2, and its option is named" with scenarios {
 
 test "an adjourned hearing has moved off its day's list" with scenarios {
   with_tool(() => {
-    arguments = "- --as-of 2027-01-19 --on 2027-02-10"
-    expect run_command(arguments, input: two_days) == printing("""
+    options = "--on 2027-02-10"
+    expect run(two_days, "2027-01-19", options) == printing("""
       Hearing list as known on 2027-01-19
       For 2027-02-10
 
@@ -537,8 +550,8 @@ test "a hearing can move within a span, off it by vacating, or be on no day's ca
     2027-01-04 | CV-4 | O-1 | adjourn | 2027-03-01
     """
   with_tool(() => {
-    arguments = "- --as-of 2027-01-15 --on 2027-02-08 --through 2027-02-12"
-    expect run_command(arguments, input: input) == printing("""
+    options = "--on 2027-02-08 --through 2027-02-12"
+    expect run(input, "2027-01-15", options) == printing("""
       Hearing list as known on 2027-01-15
       For 2027-02-08 through 2027-02-12
 
@@ -566,8 +579,8 @@ test "a setting has to meet all the choices at once, in any spelling" with scena
     2027-01-07 | CV-2 | O-2 | judge | Bell
     """
   with_tool(() => {
-    arguments = "- --as-of 2027-01-15 --judge 'INÉS RUIZ' --room annex --on 2027-02-10"
-    expect run_command(arguments, input: input) == printing("""
+    options = "--judge 'INÉS RUIZ' --room annex --on 2027-02-10"
+    expect run(input, "2027-01-15", options) == printing("""
       Hearing list as known on 2027-01-15
       For 2027-02-10, room annex, judge INÉS RUIZ
 
@@ -592,8 +605,8 @@ test "--since shows the moves of that day and later ones" with scenarios {
     2027-01-15 | CV-3 | O-1 | judge | Chen
     """
   with_tool(() => {
-    arguments = "- --as-of 2027-01-15 --judge Ames --since 2027-01-11"
-    expect run_command(arguments, input: input) == printing("""
+    options = "--judge Ames --since 2027-01-11"
+    expect run(input, "2027-01-15", options) == printing("""
       Hearing list as known on 2027-01-15
       For judge Ames
 
@@ -618,7 +631,7 @@ test "--since shows a move that was made on its own day, and none from the day b
     2027-01-10 | CV-1 | O-1 | adjourn | 2027-03-01
     """
   with_tool(() => {
-    expect print_on_january_20(input, "--on 2027-02-10 --since 2027-01-10") == printing("""
+    expect run(input, "2027-01-20", "--on 2027-02-10 --since 2027-01-10") == printing("""
       Hearing list as known on 2027-01-20
       For 2027-02-10
 
@@ -640,7 +653,7 @@ test "--since may be the chosen date, and then shows that day's moves" with scen
     2027-01-21 | CV-2 | O-1 | room | 7
     """
   with_tool(() => {
-    expect print_on_january_20(input, "--room 4 --since 2027-01-20") == printing("""
+    expect run(input, "2027-01-20", "--room 4 --since 2027-01-20") == printing("""
       Hearing list as known on 2027-01-20
       For room 4
 
@@ -674,8 +687,8 @@ test "a name can't disturb a terminal from the table of moves" with scenarios {
     """.replace("?", "\u{fffd}")
   with_tool(() => {
     for char in disturbing {
-      arguments = "- --as-of 2027-01-09 --room 'r{char}1'"
-      expect run_command(arguments, input: input.replace("?", "{char}")) == printing(expected)
+      options = "--room 'r{char}1'"
+      expect run(input.replace("?", "{char}"), "2027-01-09", options) == printing(expected)
     }
   })
 }
@@ -689,7 +702,7 @@ test "a right-to-left name is marked off from the cells beside it" with scenario
     2027-01-08 | CV-1 | 2 | adjourn | 2027-03-01
     """
   with_tool(() => {
-    expect print_on_january_20(input, "--on 2027-02-10") == printing("""
+    expect run(input, "2027-01-20", "--on 2027-02-10") == printing("""
       Hearing list as known on 2027-01-20
       For 2027-02-10
 
@@ -700,7 +713,7 @@ test "a right-to-left name is marked off from the cells beside it" with scenario
       Old date    Case  Old room  Old judge  Moved       By  Date        Room  Judge
       2027-02-10  CV-1  4         {marked}        2027-01-08  2   2027-03-01  4     {marked}
       """)
-    expect print_on_january_20(input, "--room {name}") == not_knowing("room", name)
+    expect run(input, "2027-01-20", "--room {name}") == not_knowing("room", name)
   })
 }
 
@@ -716,29 +729,25 @@ test "a hearing can move off on the second day that there is, or on the last" wi
     {day} | A | O-1 | room | 7
     """
   with_tool(() => {
-    expect run_command("- --as-of 9999-12-31 --room 4 --since {since}", input: input).stdout
+    expect run(input, "9999-12-31", "--room 4 --since {since}").stdout
       .ends_with("9999-12-31  A     4         Ames       {day}  O-1  9999-12-31  7     Ames\n")
   })
 }
 
-fn not_knowing(kind: Str, name: Str) -> CommandResult {
-  CommandResult { exit_code: 2, stderr: "hearings: --{kind}: no {kind} is named {name}\n" }
-}
-
 test "a mistyped judge or room exits with 2, and of the two, the room is reported" with scenarios {
   with_tool(() => {
-    expect print_on_january_20(listed, "--judge Amse") == not_knowing("judge", "Amse")
-    expect print_on_january_20(listed, "--room 9") == not_knowing("room", "9")
-    expect print_on_january_20(listed, "--room 4 --judge Ame") == not_knowing("judge", "Ame")
-    expect print_on_january_20(listed, "--judge 4 --room ' Ames '") == not_knowing("room", "Ames")
-    expect print_on_january_20("", "--on 2027-02-10 --room 4") == not_knowing("room", "4")
+    expect run(listed, "2027-01-20", "--judge Amse") == not_knowing("judge", "Amse")
+    expect run(listed, "2027-01-20", "--room 9") == not_knowing("room", "9")
+    expect run(listed, "2027-01-20", "--room 4 --judge Ame") == not_knowing("judge", "Ame")
+    expect run(listed, "2027-01-20", "--judge 4 --room ' Ames '") == not_knowing("room", "Ames")
+    expect run("", "2027-01-20", "--on 2027-02-10 --room 4") == not_knowing("room", "4")
   })
 }
 
 test "a room isn't known before the day that an entry gives it" with scenarios {
   with_tool(() => {
-    expect run_command("- --as-of 2027-01-10 --room 7", input: two_days) == not_knowing("room", "7")
-    expect run_command("- --as-of 2027-01-11 --room 7", input: two_days).exit_code == 0
+    expect run(two_days, "2027-01-10", "--room 7") == not_knowing("room", "7")
+    expect run(two_days, "2027-01-11", "--room 7").exit_code == 0
   })
 }
 
@@ -746,7 +755,7 @@ test "an unknown room or judge can't disturb a terminal from its error" with sce
   kind = each("room", "judge")
   with_tool(() => {
     for char in disturbing + ['\n', '\u{1b}', '\u{200e}'] {
-      expect print_on_january_20(listed, "--{kind} '\tA{char}b\u{a0}'")
+      expect run(listed, "2027-01-20", "--{kind} '\tA{char}b\u{a0}'")
         == not_knowing(kind, "A\u{fffd}b")
     }
   })
@@ -764,17 +773,9 @@ const similar_names = """
   2027-01-20 | CV-1 | O-5 | vacate | O-4
   """
 
-fn look_up(name: Str, as_of: Str, input: Str = similar_names) -> CommandResult {
-  run_command("- --as-of {as_of} --case '{name}'", input: input)
-}
-
-fn not_finding(name: Str) -> CommandResult {
-  CommandResult { exit_code: 2, stderr: "hearings: --case: no case is named {name}\n" }
-}
-
 test "a lookup has one case's rows, aligned to those alone" with scenarios {
   with_tool(() => {
-    expect look_up("CV-1", "2027-01-19") == printing("""
+    expect run(similar_names, "2027-01-19", "--case 'CV-1'") == printing("""
       Hearing calendar as known on 2027-01-19
       For case CV-1
 
@@ -787,7 +788,7 @@ test "a lookup has one case's rows, aligned to those alone" with scenarios {
       CV-1  O-3    2027-01-12  room 9                 in force
       CV-1  O-4    2027-01-14  vacate O-1             in force
       """)
-    expect look_up("CV-10", "2027-01-19") == printing("""
+    expect run(similar_names, "2027-01-19", "--case 'CV-10'") == printing("""
       Hearing calendar as known on 2027-01-19
       For case CV-10
 
@@ -802,7 +803,7 @@ test "a lookup has one case's rows, aligned to those alone" with scenarios {
 
 test "a lookup spells its case as the listing does" with scenarios {
   with_tool(() => {
-    expect look_up("cv-1", "2027-01-20") == printing("""
+    expect run(similar_names, "2027-01-20", "--case 'cv-1'") == printing("""
       Hearing calendar as known on 2027-01-20
       For case CV-1
 
@@ -822,7 +823,7 @@ test "a lookup spells its case as the listing does" with scenarios {
 test "any spelling looks up a case, and with no orders there's no table of them" with scenarios {
   with_tool(() => {
     for name in [" PEÑA V. ROE ", "pen\u{303}a v. roe", "\u{200b} Peña v. Roe\u{a0}\u{200e}"] {
-      expect look_up(name, "2027-01-19") == printing("""
+      expect run(similar_names, "2027-01-19", "--case '{name}'") == printing("""
         Hearing calendar as known on 2027-01-19
         For case Peña v. Roe
 
@@ -836,18 +837,19 @@ test "any spelling looks up a case, and with no orders there's no table of them"
 test "a mistyped case, or part of a name, exits with 2" with scenarios {
   with_tool(() => {
     for name in ["Pena v. Roe", "CV-99", "CV-", "Peña", "O-1"] {
-      expect look_up(name, "2027-01-19") == not_finding(name)
+      expect run(similar_names, "2027-01-19", "--case '{name}'") == not_knowing("case", name)
     }
 
-    expect look_up(" cv-99\u{a0}", "2027-01-19") == not_finding("cv-99")
-    expect look_up("CV-1", "2027-01-19", "") == not_finding("CV-1")
+    expect run(similar_names, "2027-01-19", "--case ' cv-99\u{a0}'") == not_knowing("case", "cv-99")
+    expect run("", "2027-01-19", "--case 'CV-1'") == not_knowing("case", "CV-1")
   })
 }
 
 test "a case can't be looked up before the day that its listing was entered" with scenarios {
   with_tool(() => {
-    expect look_up("PEÑA V. ROE", "2027-01-04") == not_finding("PEÑA V. ROE")
-    expect look_up("PEÑA V. ROE", "2027-01-05").exit_code == 0
+    expect run(similar_names, "2027-01-04", "--case 'PEÑA V. ROE'")
+      == not_knowing("case", "PEÑA V. ROE")
+    expect run(similar_names, "2027-01-05", "--case 'PEÑA V. ROE'").exit_code == 0
   })
 }
 
@@ -855,7 +857,7 @@ test "a bad entry stops a lookup, even of another case or a mistyped one" with s
   input = "{similar_names}\n2027-01-15 | CV-10 | O-2 | vacate | O-9\n"
   with_tool(() => {
     for name in ["CV-1", "CV-99"] {
-      expect look_up(name, "2027-01-19", input)
+      expect run(input, "2027-01-19", "--case '{name}'")
         == refusing(`line 10: this case has no valid order "O-9" above this line`)
     }
   })
@@ -872,11 +874,13 @@ test "a name can't disturb a terminal from a lookup or its error" with scenarios
     """
   with_tool(() => {
     for char in disturbing {
-      expect look_up("c{char}1", "2027-01-09", input.replace("?", "{char}")) == printing(expected)
+      expect run(input.replace("?", "{char}"), "2027-01-09", "--case 'c{char}1'")
+        == printing(expected)
     }
 
     for char in disturbing + ['\n', '\u{1b}', '\u{200e}'] {
-      expect look_up("\tC{char}2 ", "2027-01-09") == not_finding("C\u{fffd}2")
+      expect run(similar_names, "2027-01-09", "--case '\tC{char}2 '")
+        == not_knowing("case", "C\u{fffd}2")
     }
   })
 }
