@@ -1,7 +1,8 @@
-// These tests run the real main on a simulated machine.
+// Tests of the command line, and the helpers that the tests in command_tests/ share. They all run
+// the real main on a simulated machine.
 import server/scenarios { CommandResult, run_command, start_command }
 
-const sample = """
+pub const sample = """
   2027-01-04 | CV-101 | listing | 2027-02-10 | 4 | Ames
   2027-01-04 | CR-7 | listing | 2027-02-15 | 2 | Bell
   2027-01-08 | CV-101 | O-1 | adjourn | 2027-03-01
@@ -11,115 +12,26 @@ const sample = """
   2027-01-20 | CV-101 | O-5 | vacate | O-4
   """
 
-const listed = "2027-01-04 | CV-1 | listing | 2027-02-10 | 4 | Ames"
+pub const listed = "2027-01-04 | CV-1 | listing | 2027-02-10 | 4 | Ames"
 
-fn with_tool(scene: fn()) {
+pub fn with_tool(scene: fn()) {
   scenarios.run(main, autostart: false, files: [("in", sample)], scene)
 }
 
 // Runs the command with `file` as its standard input.
-fn run(file: Str, as_of: Str, options: Str = "") -> CommandResult {
+pub fn run(file: Str, as_of: Str, options: Str = "") -> CommandResult {
   run_command("- --as-of {as_of} {options}", input: file)
 }
 
-fn printing(lines: Str) -> CommandResult { CommandResult { stdout: "{lines}\n" } }
+pub fn printing(lines: Str) -> CommandResult { CommandResult { stdout: "{lines}\n" } }
 
-fn refusing(error: Str) -> CommandResult {
+pub fn refusing(error: Str) -> CommandResult {
   CommandResult { exit_code: 1, stderr: "hearings: {error}\n" }
 }
 
 // `kind` is "case", "room" or "judge".
 fn not_knowing(kind: Str, name: Str) -> CommandResult {
   CommandResult { exit_code: 2, stderr: "hearings: --{kind}: no {kind} is named {name}\n" }
-}
-
-test "before any case was listed" with scenarios {
-  with_tool(() => {
-    expect run(sample, "2027-01-03") == printing("""
-      Hearing calendar as known on 2027-01-03
-
-      No hearings were listed.
-      """)
-  })
-}
-
-test "before any order" with scenarios {
-  with_tool(() => {
-    expect run(sample, "2027-01-04") == printing("""
-      Hearing calendar as known on 2027-01-04
-
-      Date        Case    Room  Judge  Date from  Room from  Judge from
-      2027-02-10  CV-101  4     Ames   listing    listing    listing
-      2027-02-15  CR-7    2     Bell   listing    listing    listing
-      """)
-  })
-}
-
-test "after an adjournment is vacated" with scenarios {
-  with_tool(() => {
-    expect run(sample, "2027-01-19") == printing("""
-      Hearing calendar as known on 2027-01-19
-
-      Date        Case    Room  Judge      Date from  Room from  Judge from
-      2027-02-10  CV-101  7     Ames       listing    O-2        listing
-      2027-02-15  CR-7    2     Inés Ruiz  listing    listing    O-3
-
-      Case    Order  Entered     Action                 Status
-      CV-101  O-1    2027-01-08  adjourn to 2027-03-01  vacated by O-4
-      CV-101  O-2    2027-01-11  room 7                 in force
-      CV-101  O-4    2027-01-14  vacate O-1             in force
-      CR-7    O-3    2027-01-12  judge Inés Ruiz        in force
-      """)
-  })
-}
-
-test "after that cancellation is vacated" with scenarios {
-  with_tool(() => {
-    expect run(sample, "2027-01-20") == printing("""
-      Hearing calendar as known on 2027-01-20
-
-      Date        Case    Room  Judge      Date from  Room from  Judge from
-      2027-02-15  CR-7    2     Inés Ruiz  listing    listing    O-3
-      2027-03-01  CV-101  7     Ames       O-1        O-2        listing
-
-      Case    Order  Entered     Action                 Status
-      CR-7    O-3    2027-01-12  judge Inés Ruiz        in force
-      CV-101  O-1    2027-01-08  adjourn to 2027-03-01  in force
-      CV-101  O-2    2027-01-11  room 7                 in force
-      CV-101  O-4    2027-01-14  vacate O-1             vacated by O-5
-      CV-101  O-5    2027-01-20  vacate O-4             in force
-      """)
-  })
-}
-
-test "an order that another has replaced is shown as superseded" with scenarios {
-  input = "{sample}\n2027-01-21 | CV-101 | O-6 | room | 9\n"
-  with_tool(() => {
-    stdout = run(input, "2027-01-21").stdout
-    expect stdout.contains("CV-101  O-2    2027-01-11  room 7                 superseded\n")
-    expect stdout.contains("CV-101  O-6    2027-01-21  room 9                 in force\n")
-  })
-}
-
-test "bad entries stop the calendar, even if they're dated after the chosen day" with scenarios {
-  input = "{sample}\n2027-01-21 | CR-7 | O-6 | vacate | O-9\n2027-01-21 | CR-7 | O-7 | move | 3\n"
-  stderr = """
-    hearings: line 8: this case has no valid order "O-9" above this line
-    hearings: line 9: "move" isn't an action: expected adjourn, room, judge or vacate
-
-    """
-  with_tool(() => {
-    expect run(input, "2027-01-10") == CommandResult { exit_code: 1, stderr }
-  })
-}
-
-test "an order that an editor shows below a comment isn't skipped with it" with scenarios {
-  input = "{sample}\n# Bell is away\u{2028}2027-01-21 | CR-7 | O-6 | adjourn | 2027-04-01\n"
-  stderr =
-    "hearings: line 8: the comment has a Unicode line break in it, which could hide an entry\n"
-  with_tool(() => {
-    expect run(input, "2027-01-21") == CommandResult { exit_code: 1, stderr }
-  })
 }
 
 test "invisible characters can't blank a room, or pass an order off as the listing" with scenarios {
@@ -151,18 +63,6 @@ test "the blank Braille character is invisible in a name, but is still printed" 
       Date        Case  Room  Judge  Date from  Room from  Judge from
       2027-02-10  CV-1  7\u{2800}    Ames   listing    listing    listing
       """)
-  })
-}
-
-test "a remark after a room or a judge is reported, and doesn't join its name" with scenarios {
-  (line, field) = each(
-    ("2027-01-05 | CV-1 | O-1 | room | 7 # leak", "7 # leak"),
-    ("2027-01-05 | CV-1 | O-1 | judge | Bell #", "Bell #"),
-    ("2027-01-25 | CV-2 | listing | 2027-02-10 | 7 | Ames # for now", "Ames # for now"),
-  )
-  with_tool(() => {
-    expect run("{listed}\n{line}\n", "2027-01-20", "--room 7")
-      == refusing("line 2: \"{field}\" holds a remark, and a remark needs its own line")
   })
 }
 
@@ -237,50 +137,6 @@ test "accents and inner spaces tell cases apart, and they sort as they're listed
 
       Case  Order  Entered     Action  Status
       cv 1  O-1    2027-01-07  room 9  in force
-      """)
-  })
-}
-
-test "a hearing can't be listed for a day before its entry" with scenarios {
-  input = """
-    2027-01-06 | CV-2 | listing | 2027-02-10 | 4 | Ames
-    2027-01-06 | CV-1 | listing | 2026-02-10 | 4 | Ames
-    """
-  with_tool(() => {
-    expect run(input, "2027-01-20")
-      == refusing("line 2: the hearing's date, 2026-02-10, is before the entry's own, 2027-01-06")
-  })
-}
-
-test "nor adjourned to one, even if the order is dated after the chosen day" with scenarios {
-  input = """
-    2026-11-02 | CV-1 | listing | 2026-12-10 | 4 | Ames
-    2027-01-06 | CV-1 | O-1 | adjourn | 2027-01-05
-    """
-  with_tool(() => {
-    expect run(input, "2026-12-01")
-      == refusing("line 2: the hearing's date, 2027-01-05, is before the entry's own, 2027-01-06")
-  })
-}
-
-test "a hearing may be set for the same day, and other orders may follow it" with scenarios {
-  input = """
-    2026-12-10 | CV-1 | listing | 2026-12-10 | 4 | Ames
-    2027-01-06 | CV-1 | O-1 | adjourn | 2027-01-06
-    2027-01-07 | CV-1 | O-2 | judge | Bell
-    2027-01-08 | CV-1 | O-3 | vacate | O-1
-    """
-  with_tool(() => {
-    expect run(input, "2027-01-20") == printing("""
-      Hearing calendar as known on 2027-01-20
-
-      Date        Case  Room  Judge  Date from  Room from  Judge from
-      2026-12-10  CV-1  4     Bell   listing    listing    O-2
-
-      Case  Order  Entered     Action                 Status
-      CV-1  O-1    2027-01-06  adjourn to 2027-01-06  vacated by O-3
-      CV-1  O-2    2027-01-07  judge Bell             in force
-      CV-1  O-3    2027-01-08  vacate O-1             in force
       """)
   })
 }
