@@ -14,6 +14,16 @@ pub const sample = """
 
 pub const listed = "2027-01-04 | CV-1 | listing | 2027-02-10 | 4 | Ames"
 
+pub const two_days = """
+  2027-01-04 | CV-1 | listing | 2027-02-10 | 4 | Ames
+  2027-01-04 | CV-2 | listing | 2027-02-10 | 4 | Ames
+  2027-01-04 | CR-7 | listing | 2027-02-11 | 2 | Bell
+  2027-01-08 | CV-2 | O-1 | adjourn | 2027-03-01
+  2027-01-11 | CV-2 | O-2 | room | 7
+  2027-01-20 | CV-2 | O-3 | vacate | O-1
+  2027-01-20 | CV-9 | listing | 2027-02-10 | 4 | Ames
+  """
+
 pub fn with_tool(scene: fn()) {
   scenarios.run(main, autostart: false, files: [("in", sample)], scene)
 }
@@ -30,7 +40,7 @@ pub fn refusing(error: Str) -> CommandResult {
 }
 
 // `kind` is "case", "room" or "judge".
-fn not_knowing(kind: Str, name: Str) -> CommandResult {
+pub fn not_knowing(kind: Str, name: Str) -> CommandResult {
   CommandResult { exit_code: 2, stderr: "hearings: --{kind}: no {kind} is named {name}\n" }
 }
 
@@ -241,47 +251,6 @@ test "a reader that goes away ends the tool with 141" with scenarios {
   })
 }
 
-const two_days = """
-  2027-01-04 | CV-1 | listing | 2027-02-10 | 4 | Ames
-  2027-01-04 | CV-2 | listing | 2027-02-10 | 4 | Ames
-  2027-01-04 | CR-7 | listing | 2027-02-11 | 2 | Bell
-  2027-01-08 | CV-2 | O-1 | adjourn | 2027-03-01
-  2027-01-11 | CV-2 | O-2 | room | 7
-  2027-01-20 | CV-2 | O-3 | vacate | O-1
-  2027-01-20 | CV-9 | listing | 2027-02-10 | 4 | Ames
-  """
-
-test "a day's list has that day's hearings, including one that's back, and no orders"
-    with scenarios {
-  with_tool(() => {
-    expect run(two_days, "2027-01-20", "--on 2027-02-10") == printing("""
-      Hearing list as known on 2027-01-20
-      For 2027-02-10
-
-      Date        Case  Room  Judge  Date from  Room from  Judge from
-      2027-02-10  CV-1  4     Ames   listing    listing    listing
-      2027-02-10  CV-2  7     Ames   listing    O-2        listing
-      2027-02-10  CV-9  4     Ames   listing    listing    listing
-      """)
-  })
-}
-
-test "a list may be empty, as for a room that only a vacated order gives" with scenarios {
-  input = """
-    {listed}
-    2027-01-05 | CV-1 | O-1 | room | Court #4
-    2027-01-05 | CV-1 | O-2 | vacate | O-1
-    """
-  with_tool(() => {
-    expect run(input, "2027-01-20", "--room 'COURT #4'") == printing("""
-      Hearing list as known on 2027-01-20
-      For room COURT #4
-
-      No hearings are on this list.
-      """)
-  })
-}
-
 test "a list's choices are shown in a fixed order, trimmed, and safe for a terminal"
     with scenarios {
   with_tool(() => {
@@ -294,38 +263,6 @@ test "a list's choices are shown in a fixed order, trimmed, and safe for a termi
 
         No hearings are on this list.
         """)
-    }
-  })
-}
-
-test "a room's dash isn't a hyphen, and its no-break space isn't a plain one" with scenarios {
-  input = """
-    2027-01-04 | A | listing | 2027-02-10 | Hall 4-B | Ames
-    2027-01-04 | B | listing | 2027-02-10 | Hall 4\u{2013}B | Ames
-    2027-01-04 | C | listing | 2027-02-10 | Hall\u{a0}4-B | Ames
-    """
-  with_tool(() => {
-    expect run(input, "2027-01-04", "--room 'hall 4-b'") == printing("""
-      Hearing list as known on 2027-01-04
-      For room hall 4-b
-
-      Date        Case  Room      Judge  Date from  Room from  Judge from
-      2027-02-10  A     Hall 4-B  Ames   listing    listing    listing
-      """)
-  })
-}
-
-test "a bad entry stops a list, even if it's later and about a case that isn't on it"
-    with scenarios {
-  input = """
-    2027-01-04 | CV-1 | listing | 2027-02-10 | 4 | Ames
-    2027-01-04 | CV-2 | listing | 2027-03-10 | 2 | Bell
-    2027-01-25 | CV-2 | O-1 | vacate | O-9
-    """
-  with_tool(() => {
-    for choice in ["--on 2027-02-10", "--room 9", "--judge Amse"] {
-      expect run(input, "2027-01-19", choice)
-        == refusing(`line 3: this case has no valid order "O-9" above this line`)
     }
   })
 }
@@ -367,160 +304,6 @@ test "a wrong choice exits with 2, and its option is named" with scenarios {
     refused = run(two_days, "2027-01-19", arguments)
     expect refused.exit_code == 2 and refused.stdout == ""
     expect refused.stderr.starts_with("hearings: {error}")
-  })
-}
-
-test "an adjourned hearing has moved off its day's list" with scenarios {
-  with_tool(() => {
-    options = "--on 2027-02-10"
-    expect run(two_days, "2027-01-19", options) == printing("""
-      Hearing list as known on 2027-01-19
-      For 2027-02-10
-
-      Date        Case  Room  Judge  Date from  Room from  Judge from
-      2027-02-10  CV-1  4     Ames   listing    listing    listing
-
-      Moved off this list
-
-      Old date    Case  Old room  Old judge  Moved       By   Date        Room  Judge
-      2027-02-10  CV-2  4         Ames       2027-01-08  O-1  2027-03-01  7     Ames
-      """)
-  })
-}
-
-test "a hearing can move within a span, off it by vacating, or be on no day's calendar"
-    with scenarios {
-  input = """
-    2027-01-04 | CV-1 | listing | 2027-02-08 | 4 | Ames
-    2027-01-04 | CV-2 | listing | 2027-02-01 | 4 | Ames
-    2027-01-04 | CV-3 | listing | 2027-02-09 | 4 | Ames
-    2027-01-04 | CV-4 | listing | 2027-02-09 | 4 | Ames
-    2027-01-05 | CV-1 | O-1 | adjourn | 2027-02-12
-    2027-01-05 | CV-2 | O-1 | adjourn | 2027-02-11
-    2027-01-06 | CV-3 | O-1 | adjourn | 2027-02-13
-    2027-01-07 | CV-3 | O-2 | vacate | O-1
-    2027-01-08 | CV-3 | O-3 | judge | Bell
-    2027-01-11 | CV-2 | O-2 | vacate | o-1
-    2027-01-12 | CV-3 | O-4 | room | 2
-    2027-01-12 | CV-3 | O-5 | vacate | O-2
-    2027-01-04 | CV-4 | O-1 | adjourn | 2027-03-01
-    """
-  with_tool(() => {
-    options = "--on 2027-02-08 --through 2027-02-12"
-    expect run(input, "2027-01-15", options) == printing("""
-      Hearing list as known on 2027-01-15
-      For 2027-02-08 through 2027-02-12
-
-      Date        Case  Room  Judge  Date from  Room from  Judge from
-      2027-02-12  CV-1  4     Ames   O-1        listing    listing
-
-      Moved off this list
-
-      Old date    Case  Old room  Old judge  Moved       By        Date        Room  Judge
-      2027-02-09  CV-3  4         Bell       2027-01-12  O-4, O-5  2027-02-13  2     Bell
-      2027-02-11  CV-2  4         Ames       2027-01-11  O-2       2027-02-01  4     Ames
-      """)
-  })
-}
-
-test "a setting has to meet all the choices at once, in any spelling" with scenarios {
-  input = """
-    2027-01-04 | CV-1 | listing | 2027-02-10 | Annex | Inés Ruiz
-    2027-01-04 | CV-2 | listing | 2027-02-10 | ANNEX | Inés Ruiz
-    2027-01-04 | CV-3 | listing | 2027-02-10 | Annex | Ines Ruiz
-    2027-01-04 | CV-4 | listing | 2027-02-10 | Annex | Ames
-    2027-01-05 | CV-4 | O-1 | room | 2
-    2027-01-06 | CV-4 | O-2 | judge | Inés Ruiz
-    2027-01-12 | CV-2 | O-1 | room | 7
-    2027-01-07 | CV-2 | O-2 | judge | Bell
-    """
-  with_tool(() => {
-    options = "--judge 'INÉS RUIZ' --room annex --on 2027-02-10"
-    expect run(input, "2027-01-15", options) == printing("""
-      Hearing list as known on 2027-01-15
-      For 2027-02-10, room annex, judge INÉS RUIZ
-
-      Date        Case  Room   Judge      Date from  Room from  Judge from
-      2027-02-10  CV-1  Annex  Inés Ruiz  listing    listing    listing
-
-      Moved off this list
-
-      Old date    Case  Old room  Old judge  Moved       By   Date        Room  Judge
-      2027-02-10  CV-2  ANNEX     Inés Ruiz  2027-01-07  O-2  2027-02-10  7     Bell
-      """)
-  })
-}
-
-test "--since shows the moves of that day and later ones" with scenarios {
-  input = """
-    2027-01-04 | CV-1 | listing | 2027-02-10 | 4 | Ames
-    2027-01-04 | CV-2 | listing | 2027-02-17 | 4 | Ames
-    2027-01-04 | CV-3 | listing | 2027-02-03 | 4 | Ames
-    2027-01-11 | CV-1 | O-1 | judge | Bell
-    2027-01-12 | CV-2 | O-1 | judge | Bell
-    2027-01-15 | CV-3 | O-1 | judge | Chen
-    """
-  with_tool(() => {
-    options = "--judge Ames --since 2027-01-11"
-    expect run(input, "2027-01-15", options) == printing("""
-      Hearing list as known on 2027-01-15
-      For judge Ames
-
-      No hearings are on this list.
-
-      Moved off this list since 2027-01-11
-
-      Old date    Case  Old room  Old judge  Moved       By   Date        Room  Judge
-      2027-02-03  CV-3  4         Ames       2027-01-15  O-1  2027-02-03  4     Chen
-      2027-02-10  CV-1  4         Ames       2027-01-11  O-1  2027-02-10  4     Bell
-      2027-02-17  CV-2  4         Ames       2027-01-12  O-1  2027-02-17  4     Bell
-      """)
-  })
-}
-
-test "--since shows a move that was made on its own day, and none from the day before"
-    with scenarios {
-  input = """
-    {listed}
-    2027-01-04 | CV-2 | listing | 2027-02-10 | 4 | Ames
-    2027-01-09 | CV-2 | O-1 | adjourn | 2027-03-02
-    2027-01-10 | CV-1 | O-1 | adjourn | 2027-03-01
-    """
-  with_tool(() => {
-    expect run(input, "2027-01-20", "--on 2027-02-10 --since 2027-01-10") == printing("""
-      Hearing list as known on 2027-01-20
-      For 2027-02-10
-
-      No hearings are on this list.
-
-      Moved off this list since 2027-01-10
-
-      Old date    Case  Old room  Old judge  Moved       By   Date        Room  Judge
-      2027-02-10  CV-1  4         Ames       2027-01-10  O-1  2027-03-01  4     Ames
-      """)
-  })
-}
-
-test "--since may be the chosen date, and then shows that day's moves" with scenarios {
-  input = """
-    {listed}
-    2027-01-04 | CV-2 | listing | 2027-02-10 | 4 | Ames
-    2027-01-20 | CV-1 | O-1 | room | 7
-    2027-01-21 | CV-2 | O-1 | room | 7
-    """
-  with_tool(() => {
-    expect run(input, "2027-01-20", "--room 4 --since 2027-01-20") == printing("""
-      Hearing list as known on 2027-01-20
-      For room 4
-
-      Date        Case  Room  Judge  Date from  Room from  Judge from
-      2027-02-10  CV-2  4     Ames   listing    listing    listing
-
-      Moved off this list since 2027-01-20
-
-      Old date    Case  Old room  Old judge  Moved       By   Date        Room  Judge
-      2027-02-10  CV-1  4         Ames       2027-01-20  O-1  2027-02-10  7     Ames
-      """)
   })
 }
 
@@ -570,40 +353,6 @@ test "a right-to-left name is marked off from the cells beside it" with scenario
       2027-02-10  CV-1  4         {marked}        2027-01-08  2   2027-03-01  4     {marked}
       """)
     expect run(input, "2027-01-20", "--room {name}") == not_knowing("room", name)
-  })
-}
-
-test "a hearing can move off on the second day that there is, or on the last" with scenarios {
-  (day, since) = each(
-    ("0000-01-02", "0000-01-01"),
-    ("0000-01-02", "0000-01-02"),
-    ("9999-12-31", "9999-12-30"),
-    ("9999-12-31", "9999-12-31"),
-  )
-  input = """
-    0000-01-01 | A | listing | 9999-12-31 | 4 | Ames
-    {day} | A | O-1 | room | 7
-    """
-  with_tool(() => {
-    expect run(input, "9999-12-31", "--room 4 --since {since}").stdout
-      .ends_with("9999-12-31  A     4         Ames       {day}  O-1  9999-12-31  7     Ames\n")
-  })
-}
-
-test "a mistyped judge or room exits with 2, and of the two, the room is reported" with scenarios {
-  with_tool(() => {
-    expect run(listed, "2027-01-20", "--judge Amse") == not_knowing("judge", "Amse")
-    expect run(listed, "2027-01-20", "--room 9") == not_knowing("room", "9")
-    expect run(listed, "2027-01-20", "--room 4 --judge Ame") == not_knowing("judge", "Ame")
-    expect run(listed, "2027-01-20", "--judge 4 --room ' Ames '") == not_knowing("room", "Ames")
-    expect run("", "2027-01-20", "--on 2027-02-10 --room 4") == not_knowing("room", "4")
-  })
-}
-
-test "a room isn't known before the day that an entry gives it" with scenarios {
-  with_tool(() => {
-    expect run(two_days, "2027-01-10", "--room 7") == not_knowing("room", "7")
-    expect run(two_days, "2027-01-11", "--room 7").exit_code == 0
   })
 }
 
