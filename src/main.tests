@@ -24,6 +24,18 @@ pub const two_days = """
   2027-01-20 | CV-9 | listing | 2027-02-10 | 4 | Ames
   """
 
+pub const similar_names = """
+  2027-01-04 | CV-1 | listing | 2027-02-10 | 4 | Ames
+  2027-01-04 | CV-10 | listing | 2027-02-08 | Annex 12 | Lindqvist
+  2027-01-05 | Peña v. Roe | listing | 2027-02-15 | 2 | Bell
+  2027-01-08 | CV-1 | O-1 | adjourn | 2027-03-01
+  2027-01-08 | CV-10 | O-1 | judge | Inés Ruiz
+  2027-01-11 | cv-1 | O-2 | room | 7
+  2027-01-12 | CV-1 | O-3 | room | 9
+  2027-01-14 | CV-1 | O-4 | vacate | O-1
+  2027-01-20 | CV-1 | O-5 | vacate | O-4
+  """
+
 pub fn with_tool(scene: fn()) {
   scenarios.run(main, autostart: false, files: [("in", sample)], scene)
 }
@@ -42,113 +54,6 @@ pub fn refusing(error: Str) -> CommandResult {
 // `kind` is "case", "room" or "judge".
 pub fn not_knowing(kind: Str, name: Str) -> CommandResult {
   CommandResult { exit_code: 2, stderr: "hearings: --{kind}: no {kind} is named {name}\n" }
-}
-
-test "invisible characters can't blank a room, or pass an order off as the listing" with scenarios {
-  input = """
-    2027-01-04 | A | listing | 2027-03-01 | 4 | Ames
-    2027-01-05 | A | O-1 | room | \u{200b}
-    2027-01-05 | A | listing\u{200e} | adjourn | 2027-04-01
-    """
-  with_tool(() => {
-    refused = run(input, "2027-01-05")
-    expect refused.exit_code == 1 and refused.stdout == ""
-    expect refused.stderr.starts_with(
-      "hearings: line 2: field 5 is empty\nhearings: line 3: expected "
-    )
-  })
-}
-
-test "the blank Braille character is invisible in a name, but is still printed" with scenarios {
-  with_tool(() => {
-    refused = run("{listed}\n2027-01-05 | CV-1 | listing\u{2800} | room | 7\n", "2027-01-20")
-    expect refused.exit_code == 1 and refused.stdout == ""
-    expect refused.stderr.starts_with("hearings: line 2: expected ")
-
-    input = "2027-01-04 | CV-1 | listing | 2027-02-10 | 7\u{2800} | Ames"
-    expect run(input, "2027-01-20", "--room 7 --judge '\u{2800}Ames'") == printing("""
-      Hearing list as known on 2027-01-20
-      For room 7, judge \u{2800}Ames
-
-      Date        Case  Room  Judge  Date from  Room from  Judge from
-      2027-02-10  CV-1  7\u{2800}    Ames   listing    listing    listing
-      """)
-  })
-}
-
-test "a case can't be listed again under another spelling" with scenarios {
-  pasted = """
-    2027-01-06 | CV-1\u{200e} | listing | 2027-02-10 | 4 | Ames
-    2027-01-07 | CV-1 | listing | 2027-02-17 | 2 | Bell
-    """
-  retyped = """
-    2027-01-06 | Pe\u{f1}a v. Roe | listing | 2027-02-10 | 4 | Ames
-    # the same case again
-    2027-01-07 | PEN\u{303}A V. ROE | listing | 2027-02-17 | 2 | Bell
-    """
-  with_tool(() => {
-    expect run(pasted, "2027-01-20") == refusing(`line 2: case "CV-1" is already listed`)
-    expect run(retyped, "2027-01-20")
-      == refusing("line 3: case \"PEN\u{303}A V. ROE\" is already listed")
-  })
-}
-
-test "an order's name can't be used again under another spelling" with scenarios {
-  input = """
-    2027-01-06 | CV-1 | listing | 2027-02-10 | 4 | Ames
-    2027-01-07 | CV-1 | O-1 \u{200b} | adjourn | 2027-03-01
-    2027-01-08 | CV-1 | o-1 | room | 2
-    2027-01-09 | CV-1 | O-2 | vacate | o-1
-    """
-  with_tool(() => {
-    expect run(input, "2027-01-20") == refusing(`line 3: this case already has an order "o-1"`)
-  })
-}
-
-test "any spelling finds a case or an order, and the tables show its own" with scenarios {
-  input = """
-    2027-01-06 | CV-1\u{200e} | listing | 2027-02-10 | 4 | Ames
-    2027-01-07 | cv-1 | O-1a | adjourn | 2027-03-01
-    2027-01-08 | CV-1 | o-2 | room | 7
-    2027-01-09 | C\u{200b}V-1 | O-3 | vacate | o-1A
-    """
-  with_tool(() => {
-    expect run(input, "2027-01-20") == printing("""
-      Hearing calendar as known on 2027-01-20
-
-      Date        Case  Room  Judge  Date from  Room from  Judge from
-      2027-02-10  CV-1  7     Ames   listing    o-2        listing
-
-      Case  Order  Entered     Action                 Status
-      CV-1  O-1a   2027-01-07  adjourn to 2027-03-01  vacated by O-3
-      CV-1  o-2    2027-01-08  room 7                 in force
-      CV-1  O-3    2027-01-09  vacate O-1a            in force
-      """)
-  })
-}
-
-test "accents and inner spaces tell cases apart, and they sort as they're listed" with scenarios {
-  input = """
-    2027-01-06 | Peña | listing | 2027-02-10 | 1 | Ames
-    2027-01-06 | Pena | listing | 2027-02-10 | 2 | ames
-    2027-01-06 | cv 1 | listing | 2027-02-10 | 3 | Bell
-    2027-01-06 | CV1 | listing | 2027-02-10 | 4 | Bell
-    2027-01-07 | CV 1 | O-1 | room | 9
-    """
-  with_tool(() => {
-    expect run(input, "2027-01-20") == printing("""
-      Hearing calendar as known on 2027-01-20
-
-      Date        Case  Room  Judge  Date from  Room from  Judge from
-      2027-02-10  CV1   4     Bell   listing    listing    listing
-      2027-02-10  Pena  2     ames   listing    listing    listing
-      2027-02-10  Peña  1     Ames   listing    listing    listing
-      2027-02-10  cv 1  9     Bell   listing    O-1        listing
-
-      Case  Order  Entered     Action  Status
-      cv 1  O-1    2027-01-07  room 9  in force
-      """)
-  })
 }
 
 // A tab, the C1 controls NEL and CSI, a line separator, and a direction override and isolate.
@@ -362,108 +267,6 @@ test "an unknown room or judge can't disturb a terminal from its error" with sce
     for char in disturbing + ['\n', '\u{1b}', '\u{200e}'] {
       expect run(listed, "2027-01-20", "--{kind} '\tA{char}b\u{a0}'")
         == not_knowing(kind, "A\u{fffd}b")
-    }
-  })
-}
-
-const similar_names = """
-  2027-01-04 | CV-1 | listing | 2027-02-10 | 4 | Ames
-  2027-01-04 | CV-10 | listing | 2027-02-08 | Annex 12 | Lindqvist
-  2027-01-05 | Peña v. Roe | listing | 2027-02-15 | 2 | Bell
-  2027-01-08 | CV-1 | O-1 | adjourn | 2027-03-01
-  2027-01-08 | CV-10 | O-1 | judge | Inés Ruiz
-  2027-01-11 | cv-1 | O-2 | room | 7
-  2027-01-12 | CV-1 | O-3 | room | 9
-  2027-01-14 | CV-1 | O-4 | vacate | O-1
-  2027-01-20 | CV-1 | O-5 | vacate | O-4
-  """
-
-test "a lookup has one case's rows, aligned to those alone" with scenarios {
-  with_tool(() => {
-    expect run(similar_names, "2027-01-19", "--case 'CV-1'") == printing("""
-      Hearing calendar as known on 2027-01-19
-      For case CV-1
-
-      Date        Case  Room  Judge  Date from  Room from  Judge from
-      2027-02-10  CV-1  9     Ames   listing    O-3        listing
-
-      Case  Order  Entered     Action                 Status
-      CV-1  O-1    2027-01-08  adjourn to 2027-03-01  vacated by O-4
-      CV-1  O-2    2027-01-11  room 7                 superseded
-      CV-1  O-3    2027-01-12  room 9                 in force
-      CV-1  O-4    2027-01-14  vacate O-1             in force
-      """)
-    expect run(similar_names, "2027-01-19", "--case 'CV-10'") == printing("""
-      Hearing calendar as known on 2027-01-19
-      For case CV-10
-
-      Date        Case   Room      Judge      Date from  Room from  Judge from
-      2027-02-08  CV-10  Annex 12  Inés Ruiz  listing    listing    O-1
-
-      Case   Order  Entered     Action           Status
-      CV-10  O-1    2027-01-08  judge Inés Ruiz  in force
-      """)
-  })
-}
-
-test "a lookup spells its case as the listing does" with scenarios {
-  with_tool(() => {
-    expect run(similar_names, "2027-01-20", "--case 'cv-1'") == printing("""
-      Hearing calendar as known on 2027-01-20
-      For case CV-1
-
-      Date        Case  Room  Judge  Date from  Room from  Judge from
-      2027-03-01  CV-1  9     Ames   O-1        O-3        listing
-
-      Case  Order  Entered     Action                 Status
-      CV-1  O-1    2027-01-08  adjourn to 2027-03-01  in force
-      CV-1  O-2    2027-01-11  room 7                 superseded
-      CV-1  O-3    2027-01-12  room 9                 in force
-      CV-1  O-4    2027-01-14  vacate O-1             vacated by O-5
-      CV-1  O-5    2027-01-20  vacate O-4             in force
-      """)
-  })
-}
-
-test "any spelling looks up a case, and with no orders there's no table of them" with scenarios {
-  with_tool(() => {
-    for name in [" PEÑA V. ROE ", "pen\u{303}a v. roe", "\u{200b} Peña v. Roe\u{a0}\u{200e}"] {
-      expect run(similar_names, "2027-01-19", "--case '{name}'") == printing("""
-        Hearing calendar as known on 2027-01-19
-        For case Peña v. Roe
-
-        Date        Case         Room  Judge  Date from  Room from  Judge from
-        2027-02-15  Peña v. Roe  2     Bell   listing    listing    listing
-        """)
-    }
-  })
-}
-
-test "a mistyped case, or part of a name, exits with 2" with scenarios {
-  with_tool(() => {
-    for name in ["Pena v. Roe", "CV-99", "CV-", "Peña", "O-1"] {
-      expect run(similar_names, "2027-01-19", "--case '{name}'") == not_knowing("case", name)
-    }
-
-    expect run(similar_names, "2027-01-19", "--case ' cv-99\u{a0}'") == not_knowing("case", "cv-99")
-    expect run("", "2027-01-19", "--case 'CV-1'") == not_knowing("case", "CV-1")
-  })
-}
-
-test "a case can't be looked up before the day that its listing was entered" with scenarios {
-  with_tool(() => {
-    expect run(similar_names, "2027-01-04", "--case 'PEÑA V. ROE'")
-      == not_knowing("case", "PEÑA V. ROE")
-    expect run(similar_names, "2027-01-05", "--case 'PEÑA V. ROE'").exit_code == 0
-  })
-}
-
-test "a bad entry stops a lookup, even of another case or a mistyped one" with scenarios {
-  input = "{similar_names}\n2027-01-15 | CV-10 | O-2 | vacate | O-9\n"
-  with_tool(() => {
-    for name in ["CV-1", "CV-99"] {
-      expect run(input, "2027-01-19", "--case '{name}'")
-        == refusing(`line 10: this case has no valid order "O-9" above this line`)
     }
   })
 }
