@@ -1,6 +1,6 @@
 // Looking up one case with --case.
 import server/scenarios
-import ../main { not_knowing, printing, refusing, run, similar_names, with_tool }
+import ../main { listed, not_knowing, printing, refusing, run, similar_names, with_tool }
 
 test "a lookup has one case's rows, aligned to those alone" with scenarios {
   with_tool(() => {
@@ -76,6 +76,7 @@ test "a mistyped case, or part of a name, exits with 2" with scenarios {
 
 test "a case can't be looked up before the day that its listing was entered" with scenarios {
   with_tool(() => {
+    expect run(listed, "2027-01-03", "--case cv-1") == not_knowing("case", "cv-1")
     expect run(similar_names, "2027-01-04", "--case 'PEÑA V. ROE'")
       == not_knowing("case", "PEÑA V. ROE")
     expect run(similar_names, "2027-01-05", "--case 'PEÑA V. ROE'").exit_code == 0

@@ -1,6 +1,6 @@
 // A file with bad entries gets an error for each, and no calendar.
 import server/scenarios { CommandResult }
-import ../main { listed, refusing, run, sample, with_tool }
+import ../main { listed, printing, refusing, run, sample, with_tool }
 
 test "bad entries stop the calendar, even if they're dated after the chosen day" with scenarios {
   input = "{sample}\n2027-01-21 | CR-7 | O-6 | vacate | O-9\n2027-01-21 | CR-7 | O-7 | move | 3\n"
@@ -45,6 +45,26 @@ test "a remark after a room or a judge is reported, and doesn't join its name" w
   with_tool(() => {
     expect run("{listed}\n{line}\n", "2027-01-20", "--room 7")
       == refusing("line 2: \"{field}\" holds a remark, and a remark needs its own line")
+  })
+}
+
+test "a # before a letter or a no-break space stays part of the name" with scenarios {
+  input = """
+    2027-01-04 | CV-1 | listing | 2027-02-10 | 4 | Ames
+    2027-01-05 | CV-1 | O-1 | room | 7 #leak
+    2027-01-06 | CV-1 | O-2 | room | 7 #\u{a0}leak
+    """
+  with_tool(() => {
+    expect run(input, "2027-01-20") == printing("""
+      Hearing calendar as known on 2027-01-20
+
+      Date        Case  Room      Judge  Date from  Room from  Judge from
+      2027-02-10  CV-1  7 #\u{a0}leak  Ames   listing    O-2        listing
+
+      Case  Order  Entered     Action         Status
+      CV-1  O-1    2027-01-05  room 7 #leak   superseded
+      CV-1  O-2    2027-01-06  room 7 #\u{a0}leak  in force
+      """)
   })
 }
 
