@@ -62,7 +62,7 @@ fn file_orders(listings: Listings, steps: [Step]) -> List<Filed> {
 }
 
 // Each listing is just above its case's first order, or else at the end.
-fn file_text(listings: Listings, filed: [Filed], cases: [Case]) -> Text {
+fn file_text(listings: Listings, filed: [Filed], cases: [Case] = Case.all) -> Text {
   var text = "", unlisted = copy cases
   for order in filed {
     if unlisted.find(order.of) is some(at) { text.add(listing_text(listings, unlisted.remove(at))) }
@@ -147,15 +147,21 @@ fn model(listings: Listings, filed: [Filed], day: Int) -> List<Text> {
   lines
 }
 
+// The file as it would be with nothing that was entered after `day`.
+fn file_text_up_to(listings: Listings, filed: [Filed], day: Int) -> Text {
+  cases = Case.all.filter(of => listings.get(of).on <= day)
+  file_text(listings, filed.filter(order => order.day <= day), cases)
+}
+
+// A page's lines with one space between words, as the model writes them.
+fn squeezed(page: Str) -> List<Text> { page.lines().map(line => line.words().list().join(" ")) }
+
 fn printed(file: [u8], day: Int) -> Text { render(calendars.parse(file), january(day)) }
 
 test "matches the model on every day" (listings: Listings, steps: List<Step>) {
   filed = file_orders(listings, steps)
   for day in 1..=5 {
-    lines = printed(file_text(listings, filed, Case.all), day)
-      .lines()
-      .map(line => line.words().list().join(" "))
-    expect lines == model(listings, filed, day)
+    expect squeezed(printed(file_text(listings, filed), day)) == model(listings, filed, day)
   }
 }
 
@@ -165,10 +171,8 @@ test "deleting all that was entered after a day doesn't change that day's calend
 ) {
   filed = file_orders(listings, steps)
   for day in 1..=5 {
-    cases = Case.all.filter(of => listings.get(of).on <= day)
-    earlier = filed.filter(order => order.day <= day)
-    expect printed(file_text(listings, filed, Case.all), day)
-      == printed(file_text(listings, earlier, cases), day)
+    expect printed(file_text(listings, filed), day)
+      == printed(file_text_up_to(listings, filed, day), day)
   }
 }
 
@@ -291,14 +295,12 @@ test "a list matches the model on every day, with or without the later entries" 
   since: Day?,
 ) {
   filed = file_orders(listings, steps)
-  whole = calendars.parse(file_text(listings, filed, Case.all))
+  whole = calendars.parse(file_text(listings, filed))
   for day in (since else 1)..=5 {
-    cases = Case.all.filter(of => listings.get(of).on <= day)
-    so_far = calendars.parse(file_text(listings, filed.filter(order => order.day <= day), cases))
+    so_far = calendars.parse(file_text_up_to(listings, filed, day))
     for asked in ways_to_ask(model_setting(listings, filed, wanted, wanted_on), since) {
       list = printed_list(whole, day, asked)
-      expect list.lines().map(line => line.words().list().join(" "))
-        == model_list(listings, filed, day, asked)
+      expect squeezed(list) == model_list(listings, filed, day, asked)
       expect list == printed_list(so_far, day, asked)
     }
   }
@@ -310,7 +312,7 @@ test "a room or a judge is known, in any spelling, from the day that an entry fi
   spelling: Spelling,
 ) {
   filed = file_orders(listings, steps)
-  calendar = calendars.parse(file_text(listings, filed, Case.all))
+  calendar = calendars.parse(file_text(listings, filed))
   for day in 1..=5 {
     for role in Role.all {
       for of in Case.all {
@@ -345,7 +347,7 @@ test "--since leaves out just the moves that were made before its day" (
   since: Day,
 ) {
   filed = file_orders(listings, steps)
-  calendar = calendars.parse(file_text(listings, filed, Case.all))
+  calendar = calendars.parse(file_text(listings, filed))
   for day in since..=5 {
     for asked in ways_to_ask(model_setting(listings, filed, wanted, wanted_on), none) {
       all_moves = moves_in(printed_list(calendar, day, asked))
@@ -371,14 +373,12 @@ test "a lookup matches the model on every day, in any spelling, with or without 
   spelling: Spelling,
 ) {
   filed = file_orders(listings, steps)
-  whole = calendars.parse(file_text(listings, filed, Case.all))
+  whole = calendars.parse(file_text(listings, filed))
   for day in 1..=5 {
-    cases = Case.all.filter(of => listings.get(of).on <= day)
-    so_far = calendars.parse(file_text(listings, filed.filter(order => order.day <= day), cases))
+    so_far = calendars.parse(file_text_up_to(listings, filed, day))
     for of in Case.all {
       page = render_case(whole, january(day), of.label)
-      expect page.map(text => text.lines().map(line => line.words().list().join(" ")))
-        == model_lookup(listings, filed, day, of)
+      expect page.map(text => squeezed(text)) == model_lookup(listings, filed, day, of)
       expect page == render_case(whole, january(day), spelling.apply(of.label))
       expect page == render_case(so_far, january(day), of.label)
     }
