@@ -2,11 +2,11 @@
 part proofs/calendars
 
 import time { Date }
-import ./choices { Name, Role }
+import ./choices { Role }
 import ./dockets { Docket }
 import ./entries { Body, Entry }
 import ./hearings { Listing, Order }
-import ./names
+import ./names { Name }
 
 // Each case's docket, by the case's name.
 pub type Calendar { pub readonly dockets: Map<names.Key, Docket> = Map() }

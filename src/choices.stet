@@ -1,8 +1,7 @@
 // What a clerk has chosen for a list, and which settings fit it.
 import time { Date }
-import unicode
 import ./hearings { Listing, Order, Setting }
-import ./names
+import ./names { Name }
 
 // A part that's none wasn't chosen, so anything fits it.
 pub data Choices {
@@ -14,23 +13,6 @@ pub data Choices {
 
 // One hearing date, or a span that includes both ends.
 pub data Dates { on: Date, through: Date? = none }
-
-// A room or a judge.
-pub type Name { pub readonly spelling: Text, key: names.Key }
-  claim @key == names.key_of(@spelling)
-
-pub fn Name.new(typed: Str) -> Name {
-  claim result.spelling == unicode.trim(typed)
-
-  spelling = unicode.trim(typed)
-  Name { spelling, key: names.key(spelling) }
-}
-
-pub fn Name.matches(self, written: Str) -> Bool {
-  claim result == names.are_same(written, @spelling)
-
-  written == @spelling or names.key(written) == @key
-}
 
 // What a name is given as.
 pub type Role = room | judge

@@ -8,8 +8,9 @@ import system
 import time { Date }
 import unicode
 import ./calendars { Calendar }
-import ./choices { Choices, Dates, Name }
+import ./choices { Choices, Dates }
 import ./entries
+import ./names { Name }
 import ./report
 
 const exit_bad_entries: u8 = 1

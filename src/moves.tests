@@ -1,9 +1,10 @@
 // Compares the sets of days with working out each day's setting in turn, on longer dockets than
 // the model in report.tests has.
-import ./choices { Dates, Name }
+import ./choices { Dates }
 import ./entries { WrittenAction, WrittenOrder }
 import ./hearings { Listing }
 import ./helpers { january, march }
+import ./names { Name }
 
 type Day = Int where 1 <= it <= 31
 type Few = Int where 1 <= it <= 3

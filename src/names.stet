@@ -1,4 +1,4 @@
-// When two spellings are the same name, of a case or an order.
+// When two spellings are the same name, of a case, an order, a room or a judge.
 import unicode
 
 // What a name is compared by, in lower case. It's never shown.
@@ -34,3 +34,20 @@ fn normalized(name: Str) -> Text {
 
 // U+2800 is the Braille pattern with no dots, which Unicode doesn't call ignorable.
 pub fn is_invisible(char: Char) -> Bool { unicode.is_default_ignorable(char) or char == '\u{2800}' }
+
+// A name as it was typed, with its key worked out once, to compare with many that a file gives.
+pub type Name { pub readonly spelling: Text, key: Key }
+  claim @key == key_of(@spelling)
+
+pub fn Name.new(typed: Str) -> Name {
+  claim result.spelling == unicode.trim(typed)
+
+  spelling = unicode.trim(typed)
+  Name { spelling, key: key(spelling) }
+}
+
+pub fn Name.matches(self, written: Str) -> Bool {
+  claim result == are_same(written, @spelling)
+
+  written == @spelling or key(written) == @key
+}

@@ -1,8 +1,8 @@
 // Compares the whole printed calendar, and each list and lookup, with the slow model.
 import tasks
 import unicode
-import ./choices { Name }
 import ./helpers { Spelling, january, march }
+import ./names { Name }
 import ./report_model { Asked, Case, Day, Listings, ModelSetting, Step }
 import ./report_model { file_orders, file_text, file_text_up_to }
 import ./report_model { model_calendar, model_list, model_lookup, model_setting }
