@@ -2,10 +2,9 @@
 part proofs/calendars
 
 import time { Date }
-import ./choices { Role }
 import ./dockets { Docket }
 import ./entries { Body, Entry }
-import ./hearings { Listing, Order }
+import ./hearings { Listing, Order, Part }
 import ./names { Name }
 
 // Each case's docket, by the case's name.
@@ -174,13 +173,14 @@ fn Calendar.add(edit self, take entry: Entry) {
 }
 
 // Whether anything entered by `as_of` gives this room or judge, even if it's vacated or superseded.
-pub fn Calendar.knows(self, as_of: Date, role: Role, name: Name) -> Bool {
-  claim result == any key: names.Key { history_gives(@history(key), as_of, role, name.spelling) }
+pub fn Calendar.knows(self, as_of: Date, part: Part, name: Name) -> Bool {
+  claim result == any key: names.Key { history_gives(@history(key), as_of, part, name.spelling) }
 
   @dockets.any((_, docket) => {
-    (docket.listing.entered <= as_of and name.matches(role.in_listing(docket.listing)))
+    listing = docket.listing
+    (listing.entered <= as_of and listing.name_for(part) is some(listed) and name.matches(listed))
       or docket.orders.any(order => {
-        order.entered <= as_of and role.in_order(order) is some(written) and name.matches(written)
+        order.entered <= as_of and order.name_for(part) is some(written) and name.matches(written)
       })
   })
 }

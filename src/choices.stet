@@ -1,6 +1,6 @@
 // What a clerk has chosen for a list, and which settings fit it.
 import time { Date }
-import ./hearings { Listing, Order, Setting }
+import ./hearings { Part, Setting }
 import ./names { Name }
 
 // A part that's none wasn't chosen, so anything fits it.
@@ -14,31 +14,16 @@ pub data Choices {
 // One hearing date, or a span that includes both ends.
 pub data Dates { on: Date, through: Date? = none }
 
-// What a name is given as.
-pub type Role = room | judge
-
-pub fn Role.in_listing(self, listing: Listing) -> Str {
-  match self {
-    :room => listing.room
-    :judge => listing.judge
-  }
-}
-
-pub fn Role.in_order(self, order: Order) -> Str? {
-  match order.action {
-    :room(room) if self is :room => room
-    :judge(judge) if self is :judge => judge
-    else => none
-  }
-}
-
-pub type Part = date | room | judge
-
 pub fn Choices.has(self, part: Part) -> Bool {
+  if part is :date { @dates is not none } else { @name_for(part) is not none }
+}
+
+// The room or the judge that was chosen.
+pub fn Choices.name_for(self, part: Part) -> read Name? {
   match part {
-    :date => @dates is not none
-    :room => @room is not none
-    :judge => @judge is not none
+    :date => none
+    :room => @room
+    :judge => @judge
   }
 }
 

@@ -16,6 +16,25 @@ pub data Sourced<T> { value: T, source: Size? = none }
 
 pub data Setting { date: Sourced<Date>, room: Sourced<Text>, judge: Sourced<Text> }
 
+// One part of a setting. The room and the judge are names, and the date isn't.
+pub type Part = date | room | judge
+
+pub fn Listing.name_for(self, part: Part) -> Str? {
+  match part {
+    :date => none
+    :room => @room
+    :judge => @judge
+  }
+}
+
+pub fn Order.name_for(self, part: Part) -> Str? {
+  match @action {
+    :room(room) if part is :room => room
+    :judge(judge) if part is :judge => judge
+    else => none
+  }
+}
+
 pub type Status = not_yet_entered | in_force | vacated(by: Size)
 
 pub spec fn vacates(order: Order, at: Int) -> Bool {

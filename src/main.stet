@@ -10,6 +10,7 @@ import unicode
 import ./calendars { Calendar }
 import ./choices { Choices, Dates }
 import ./entries
+import ./hearings { Part }
 import ./names { Name }
 import ./report
 
@@ -54,8 +55,8 @@ Options is cli.Cli {
 // What the command line asks to have printed.
 type View = whole | list(Choices) | lookup(case_name: Text)
 
-type Subject = case | room | judge
-data UnknownName { subject: Subject, name: Text }
+// `option` is the one that gave the name, without its dashes.
+data UnknownName { option: Text, name: Text }
 
 spec fn is_as_typed(name: Name?, typed: TypedName?) -> Bool {
   if typed is some(text) {
@@ -172,8 +173,8 @@ fn print_calendar(take file: List<u8>, as_of: Date, view: View) -> u8 {
 
   text = page(calendar, as_of, view) catch unknown {
     name = system.unquoted_line(printf.replace_control_chars(unknown.name))
-    subject = unknown.subject.name
-    return io.report(exit_unknown_name, "hearings: --{subject}: no {subject} is named {name}")
+    option = unknown.option
+    return io.report(exit_unknown_name, "hearings: --{option}: no {option} is named {name}")
   }
 
   io.with_stdout(add => add(text)) catch e {
@@ -187,33 +188,31 @@ fn page(calendar: Calendar, as_of: Date, view: View) -> Text {
   claim match view {
     :whole => succeeds and result == report.render(calendar, as_of)
     :list(chosen) => if chosen.room is some(room) and not calendar.knows(as_of, :room, room) {
-      fails UnknownName { subject: :room, name } and name == room.spelling
+      fails UnknownName { option, name } and option == "room" and name == room.spelling
     } else if chosen.judge is some(judge) and not calendar.knows(as_of, :judge, judge) {
-      fails UnknownName { subject: :judge, name } and name == judge.spelling
+      fails UnknownName { option, name } and option == "judge" and name == judge.spelling
     } else {
       succeeds and result == report.render_list(calendar, as_of, chosen)
     }
     :lookup(name) => if report.render_case(calendar, as_of, name) is some(text) {
       succeeds and result == text
     } else {
-      fails UnknownName(unknown) and unknown.subject is :case and unknown.name == name
+      fails UnknownName(unknown) and unknown.option == "case" and unknown.name == name
     }
   }
 
   match view {
     :whole => report.render(calendar, as_of)
     :list(chosen) => {
-      if chosen.room is some(room) and not calendar.knows(as_of, :room, room) {
-        fail UnknownName { subject: :room, name: room.spelling }
-      }
-
-      if chosen.judge is some(judge) and not calendar.knows(as_of, :judge, judge) {
-        fail UnknownName { subject: :judge, name: judge.spelling }
+      for part in Part.all {
+        if chosen.name_for(part) is some(name) and not calendar.knows(as_of, part, name) {
+          fail UnknownName { option: part.name, name: name.spelling }
+        }
       }
 
       report.render_list(calendar, as_of, chosen)
     }
     :lookup(name) => report.render_case(calendar, as_of, name)
-      else fail UnknownName { subject: :case, name }
+      else fail UnknownName { option: "case", name }
   }
 }

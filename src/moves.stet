@@ -3,10 +3,10 @@
 part proofs/moves
 
 import time { Date }
-import ./choices { Choices, Part }
+import ./choices { Choices }
 import ./day_sets { DaySet, Layer }
 import ./dockets { Docket }
-import ./hearings { Listing, Order, Setting }
+import ./hearings { Listing, Order, Part, Setting }
 
 // `old_setting` is that of the last day on which the hearing fitted, and `day` is the day after.
 pub data Move { day: Date, old_setting: Setting }

@@ -9,11 +9,11 @@ part proofs/respelling
 
 import time { Date }
 import ./calendars { Calendar }
-import ./choices { Choices, Dates, Role }
+import ./choices { Choices, Dates }
 import ./columns
 import ./day_sets
 import ./dockets { Docket }
-import ./hearings { Action, Order, Setting }
+import ./hearings { Action, Order, Part, Setting }
 import ./moves { Move }
 import ./names
 

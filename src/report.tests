@@ -125,18 +125,18 @@ test "a room or a judge is known, in any spelling, from the day that an entry fi
   filed = file_orders(listings, steps)
   calendar = calendars.parse(file_text(listings, filed))
   for day in 1..=5 {
-    for role in Role.all {
+    for part in Part.all {
       for of in Case.all {
         is_listed = listings.get(of).on <= day
-        expect calendar.knows(january(day), role, Name(spelling.apply("R{of.name}")))
-          == (is_listed and role is :room)
-        expect calendar.knows(january(day), role, Name(spelling.apply("J{of.name}")))
-          == (is_listed and role is :judge)
+        expect calendar.knows(january(day), part, Name(spelling.apply("R{of.name}")))
+          == (is_listed and part is :room)
+        expect calendar.knows(january(day), part, Name(spelling.apply("J{of.name}")))
+          == (is_listed and part is :judge)
       }
 
-      given = filed.filter(order => order.day <= day and order.kind.name == role.name)
+      given = filed.filter(order => order.day <= day and order.kind.name == part.name)
       for number in 1..=5 {
-        expect calendar.knows(january(day), role, Name(spelling.apply("{number}")))
+        expect calendar.knows(january(day), part, Name(spelling.apply("{number}")))
           == given.any(order => order.value == number)
       }
     }

@@ -53,60 +53,62 @@ pub spec fn known_entries(lines: [Line], as_of: Date) -> [Line] {
   lines.filter(line => is_entered_by(line, as_of))
 }
 
-spec fn line_gives(line: Line, role: Role, name: Str) -> Bool {
+spec fn line_gives(line: Line, part: Part, name: Str) -> Bool {
   :entry(entry) = line else return false
   match entry.body {
-    :listing(listing) =>
-      names.are_same(if role is :room { listing.room } else { listing.judge }, name)
+    :listing(listing) => (part is :room and names.are_same(listing.room, name))
+      or (part is :judge and names.are_same(listing.judge, name))
     :order(order) => match order.action {
-      :room(room) => role is :room and names.are_same(room, name)
-      :judge(judge) => role is :judge and names.are_same(judge, name)
+      :room(room) => part is :room and names.are_same(room, name)
+      :judge(judge) => part is :judge and names.are_same(judge, name)
       :adjourn(_) | :vacate(_) => false
     }
   }
 }
 
 // Whether any listing or order that was entered by `as_of` gives this room or judge.
-pub spec fn is_given_in(lines: [Line], as_of: Date, role: Role, name: Str) -> Bool {
-  any line in known_entries(lines, as_of) { line_gives(line, role, name) }
+pub spec fn is_given_in(lines: [Line], as_of: Date, part: Part, name: Str) -> Bool {
+  any line in known_entries(lines, as_of) { line_gives(line, part, name) }
 }
 
-pub spec fn history_gives(history: History?, as_of: Date, role: Role, name: Str) -> Bool {
+pub spec fn history_gives(history: History?, as_of: Date, part: Part, name: Str) -> Bool {
   History { listing, orders, .. } = history else return false
-  (listing.entered <= as_of and names.are_same(role.in_listing(listing), name))
+  (listing.entered <= as_of
+      and listing.name_for(part) is some(listed)
+      and names.are_same(listed, name))
     or any order in orders {
       order.entered <= as_of
-        and role.in_order(order) is some(written)
+        and order.name_for(part) is some(written)
         and names.are_same(written, name)
     }
 }
 
 // An accepted file's calendar knows just the rooms and judges that its lines give.
-pub proof fn known_names_come_from_lines(file: [u8], as_of: Date, role: Role, name: Name) {
+pub proof fn known_names_come_from_lines(file: [u8], as_of: Date, part: Part, name: Name) {
   claim if parse(file) returns calendar {
-    calendar.knows(as_of, role, name) == is_given_in(read_lines(file), as_of, role, name.spelling)
+    calendar.knows(as_of, part, name) == is_given_in(read_lines(file), as_of, part, name.spelling)
   } by {
     if parse(file) returns _ {
-      histories_give_what_lines_do(read_lines(file), as_of, role, name.spelling)
+      histories_give_what_lines_do(read_lines(file), as_of, part, name.spelling)
     }
   }
 }
 
-proof fn histories_give_what_lines_do(lines: [Line], as_of: Date, role: Role, name: Str) {
+proof fn histories_give_what_lines_do(lines: [Line], as_of: Date, part: Part, name: Str) {
   require bad_line_numbers(lines).is_empty()
-  claim is_given_in(lines, as_of, role, name)
-    == any key: names.Key { history_gives(history_in(lines, key), as_of, role, name) }
+  claim is_given_in(lines, as_of, part, name)
+    == any key: names.Key { history_gives(history_in(lines, key), as_of, part, name) }
 
   if lines.last() is some(last) {
     above = lines[..lines.size - 1]
-    histories_give_what_lines_do(above, as_of, role, name)
-    last_gives = is_entered_by(last, as_of) and line_gives(last, role, name)
-    prove is_given_in(lines, as_of, role, name)
-      == (is_given_in(above, as_of, role, name) or last_gives)
+    histories_give_what_lines_do(above, as_of, part, name)
+    last_gives = is_entered_by(last, as_of) and line_gives(last, part, name)
+    prove is_given_in(lines, as_of, part, name)
+      == (is_given_in(above, as_of, part, name) or last_gives)
     if last is :entry(entry) {
       own = names.key_of(entry.case_name)
-      prove history_gives(history_in(lines, own), as_of, role, name)
-        == (history_gives(history_in(above, own), as_of, role, name) or last_gives)
+      prove history_gives(history_in(lines, own), as_of, part, name)
+        == (history_gives(history_in(above, own), as_of, part, name) or last_gives)
       prove every key: names.Key {
         key == own or history_in(lines, key) == history_in(above, key)
       }

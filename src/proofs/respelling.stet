@@ -18,9 +18,9 @@ pub proof fn respelling_a_reference_changes_nothing(
     calendars.respelled_lines_are_judged_alike(a_lines, b_lines)
   }
 
-  claim every role: Role {
-    calendars.is_given_in(a_lines, as_of, role, name)
-      == calendars.is_given_in(b_lines, as_of, role, name)
+  claim every part: Part {
+    calendars.is_given_in(a_lines, as_of, part, name)
+      == calendars.is_given_in(b_lines, as_of, part, name)
   }
 
   claim if calendars.parse(a) returns x and calendars.parse(b) returns y {
