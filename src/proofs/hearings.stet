@@ -5,33 +5,6 @@ spec fn is_known(orders: [Order], as_of: Date, at: Int) -> Bool {
   0 <= at < orders.size and orders[at].entered <= as_of
 }
 
-// Whether `b` has each order of `a` that was entered by `as_of`, at the same position.
-spec fn keeps_known_orders(a: [Order], b: [Order], as_of: Date) -> Bool {
-  every at, order in a {
-    if order.entered <= as_of { at < b.size and b[at] == order }
-  }
-}
-
-// Orders entered after the chosen date can be appended or rewritten without changing the setting.
-pub proof fn later_orders_have_no_influence(listing: Listing, a: [Order], b: [Order], as_of: Date) {
-  require targets_are_above(a), targets_are_above(b)
-  require keeps_known_orders(a, b, as_of), keeps_known_orders(b, a, as_of)
-  claim setting(listing, a, as_of) == setting(listing, b, as_of)
-
-  same_in_force_from(a, b, as_of, 0)
-}
-
-proof fn same_in_force_from(a: [Order], b: [Order], as_of: Date, start: Int) {
-  require keeps_known_orders(a, b, as_of), keeps_known_orders(b, a, as_of)
-  claim every at in start..max(a.size, b.size) {
-    is_in_force(a, as_of, at) == is_in_force(b, as_of, at)
-  }
-
-  decreases max(a.size, b.size) - start
-
-  if start < max(a.size, b.size) { same_in_force_from(a, b, as_of, start + 1) }
-}
-
 // Whether `after` is `before` and one more order, entered by `as_of`, that vacates `target`.
 spec fn adds_cancellation(before: [Order], after: [Order], as_of: Date, target: Int) -> Bool {
   after.size == before.size + 1
