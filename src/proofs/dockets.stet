@@ -19,19 +19,7 @@ pub proof fn an_adjournment_only_moves_a_hearing_later(
   claim now >= was
   claim if as_of == written.entered { now == to and now > was }
 
-  others_stay_from(before, after, as_of, 0)
-}
-
-proof fn others_stay_from(before: [Order], after: [Order], as_of: Date, start: Size) {
-  require after.size == before.size + 1, before.is_prefix_of(after)
-  require after[before.size].action is not :vacate(_)
-  claim every at in start..before.size {
-    hearings.is_in_force(after, as_of, at) == hearings.is_in_force(before, as_of, at)
-  }
-
-  decreases before.size - start
-
-  if start < before.size { others_stay_from(before, after, as_of, start + 1) }
+  hearings.in_force_alike_above(before, after, as_of, before.size, 0)
 }
 
 pub spec fn have_distinct_names(orders: [Order]) -> Bool {

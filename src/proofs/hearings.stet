@@ -5,6 +5,34 @@ spec fn is_known(orders: [Order], as_of: Date, at: Int) -> Bool {
   0 <= at < orders.size and orders[at].entered <= as_of
 }
 
+// Whether the order at `at` has been entered, and no order in force at `end` or below vacates it.
+pub spec fn survives_from(orders: [Order], as_of: Date, at: Int, end: Int) -> Bool {
+  is_known(orders, as_of, at) and not is_vacated_from(orders, as_of, at, end)
+}
+
+// This is the induction behind each rule on appending an order. Above `end`, the two lists have the
+// same cancellations that survive what's below. So an order there that survives in both, or in
+// neither, is in force in both or in neither.
+pub proof fn in_force_alike_above(a: [Order], b: [Order], as_of: Date, end: Int, start: Size) {
+  require end <= a.size, end <= b.size
+  require every at in 0..end {
+    every target in 0..at {
+      (vacates(a[at], target) and survives_from(a, as_of, at, end))
+        == (vacates(b[at], target) and survives_from(b, as_of, at, end))
+    }
+  }
+
+  claim every at in start..end {
+    if survives_from(a, as_of, at, end) == survives_from(b, as_of, at, end) {
+      is_in_force(a, as_of, at) == is_in_force(b, as_of, at)
+    }
+  }
+
+  decreases end - start
+
+  if start < end { in_force_alike_above(a, b, as_of, end, start + 1) }
+}
+
 // Whether `after` is `before` and one more order, entered by `as_of`, that vacates `target`.
 spec fn adds_cancellation(before: [Order], after: [Order], as_of: Date, target: Int) -> Bool {
   after.size == before.size + 1
@@ -32,26 +60,7 @@ pub proof fn vacating_an_adjournment_undoes_only_that(
   claim setting(listing, after, as_of).room == setting(listing, before, as_of).room
   claim setting(listing, after, as_of).judge == setting(listing, before, as_of).judge
 
-  only_target_leaves_from(before, after, as_of, adjournment, 0)
-}
-
-proof fn only_target_leaves_from(
-  before: [Order],
-  after: [Order],
-  as_of: Date,
-  target: Size,
-  start: Size,
-) {
-  require adds_cancellation(before, after, as_of, target), before[target].action is not :vacate(_)
-  claim every at in start..before.size {
-    is_in_force(after, as_of, at) == (at != target and is_in_force(before, as_of, at))
-  }
-
-  decreases before.size - start
-
-  if start < before.size {
-    only_target_leaves_from(before, after, as_of, target, start + 1)
-  }
+  in_force_alike_above(before, after, as_of, before.size, 0)
 }
 
 // Vacating an adjournment's only cancellation brings it back, whatever else has been ordered. The
@@ -93,28 +102,7 @@ pub proof fn vacating_a_cancellation_at_once_undoes_it(
   // The last order is in force, so the cancellation isn't, and the orders above are as they were.
   prove not is_in_force(restored, as_of, before.size)
 
-  undone_from(before, canceled, restored, as_of, target, 0)
-}
-
-proof fn undone_from(
-  before: [Order],
-  canceled: [Order],
-  restored: [Order],
-  as_of: Date,
-  target: Size,
-  start: Size,
-) {
-  require adds_cancellation(before, canceled, as_of, target)
-  require adds_cancellation(canceled, restored, as_of, before.size)
-  claim every at in start..before.size {
-    is_in_force(restored, as_of, at) == is_in_force(before, as_of, at)
-  }
-
-  decreases before.size - start
-
-  if start < before.size {
-    undone_from(before, canceled, restored, as_of, target, start + 1)
-  }
+  in_force_alike_above(before, restored, as_of, before.size, 0)
 }
 
 // Whether `without` is `orders`, except that the one at `target` hasn't been entered by `as_of`.
@@ -139,28 +127,7 @@ pub proof fn a_vacated_order_might_never_have_been_entered(
     leaves_out(before, without, as_of, target)
   claim setting(listing, after, as_of) == setting(listing, without, as_of)
 
-  as_if_left_out_from(before, after, without, as_of, target, 0)
-}
-
-proof fn as_if_left_out_from(
-  before: [Order],
-  after: [Order],
-  without: [Order],
-  as_of: Date,
-  target: Size,
-  start: Size,
-) {
-  require adds_cancellation(before, after, as_of, target),
-    leaves_out(before, without, as_of, target)
-  claim every at in start..before.size {
-    is_in_force(after, as_of, at) == is_in_force(without, as_of, at)
-  }
-
-  decreases before.size - start
-
-  if start < before.size {
-    as_if_left_out_from(before, after, without, as_of, target, start + 1)
-  }
+  in_force_alike_above(after, without, as_of, before.size, 0)
 }
 
 pub proof fn one_setting_is_right(
