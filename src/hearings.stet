@@ -55,6 +55,10 @@ pub spec fn targets_are_no_later(orders: [Order]) -> Bool {
   }
 }
 
+spec fn is_known(orders: [Order], as_of: Date, at: Int) -> Bool {
+  0 <= at < orders.size and orders[at].entered <= as_of
+}
+
 // An order is in force if it has been entered, and no order that's in force vacates it.
 pub spec fn is_in_force(orders: [Order], as_of: Date, at: Int) -> Bool {
   decreases orders.size - at
@@ -183,6 +187,14 @@ pub spec fn is_right_judge(
       is_no_older(orders, judge.source, other)
     }
   }
+}
+
+// Whether this is the case's setting at the end of the day `as_of`. The claims about calendars,
+// lists and lookups all rest on this.
+pub spec fn is_right(listing: Listing, orders: [Order], as_of: Date, found: Setting) -> Bool {
+  is_right_date(listing, orders, as_of, found.date)
+    and is_right_room(listing, orders, as_of, found.room)
+    and is_right_judge(listing, orders, as_of, found.judge)
 }
 
 // Returns the setting as it was known at the end of the day `as_of`.

@@ -2,6 +2,10 @@
 // may stand anywhere, so an order's position can differ between the lists, but its name doesn't.
 part of hearings
 
+// An order's position is a Size, so a lemma that finds one needs the orders to be this few. The
+// program's own lists always are, but those that a proof builds have no limit.
+pub const max_orders = Size.largest()
+
 // Whether `a[i]` and `b[j]` are the same order, and it was entered by `as_of`.
 pub spec fn are_twins(a: [Order], b: [Order], as_of: Date, i: Int, j: Int) -> Bool {
   is_known(a, as_of, i) and is_known(b, as_of, j) and a[i].name == b[j].name
@@ -77,12 +81,6 @@ pub spec fn are_twin_settings(a: [Order], b: [Order], as_of: Date, x: Setting, y
     and are_twin_sources(a, b, as_of, x.judge.source, y.judge.source)
 }
 
-pub spec fn is_right(listing: Listing, orders: [Order], as_of: Date, found: Setting) -> Bool {
-  is_right_date(listing, orders, as_of, found.date)
-    and is_right_room(listing, orders, as_of, found.room)
-    and is_right_judge(listing, orders, as_of, found.judge)
-}
-
 pub proof fn agreeing_orders_give_twin_settings(
   listing: Listing,
   a: [Order],
@@ -125,7 +123,7 @@ pub proof fn a_right_setting_has_a_twin(
   as_of: Date,
   x: Setting,
 ) {
-  require agree(a, b, as_of), is_right(listing, a, as_of, x), b.size <= 1 << 56
+  require agree(a, b, as_of), is_right(listing, a, as_of, x), b.size <= max_orders
   claim any y: Setting {
     is_right(listing, b, as_of, y) and are_twin_settings(a, b, as_of, x, y)
   }

@@ -141,7 +141,7 @@ pub proof fn the_same_known_entries_give_agreeing_histories(
 ) {
   require bad_line_numbers(a).is_empty(), bad_line_numbers(b).is_empty()
   require known_entries(a, as_of) == known_entries(b, as_of)
-  require a.size <= 1 << 56, b.size <= 1 << 56
+  require a.size <= hearings.max_orders, b.size <= hearings.max_orders
   claim histories_agree(history_in(a, key), history_in(b, key), as_of)
 
   decreases a.size + b.size
@@ -182,8 +182,8 @@ pub proof fn the_same_known_entries_give_agreeing_histories(
     prove known_entries(b, as_of) == known_entries(b_above, as_of) + [b[b.size - 1]]
     prove b[b.size - 1] == last
     the_same_known_entries_give_agreeing_histories(a_above, b_above, as_of, key)
-    histories_are_tidy(a_above, key)
-    histories_are_tidy(b_above, key)
+    orders_are_distinct_and_no_more_than_lines(a_above, key)
+    orders_are_distinct_and_no_more_than_lines(b_above, key)
     if history_in(a_above, key) is some(x)
         and history_in(b_above, key) is some(y)
         and last is :entry(entry)
@@ -194,12 +194,15 @@ pub proof fn the_same_known_entries_give_agreeing_histories(
   }
 }
 
-proof fn histories_are_tidy(lines: [Line], key: names.Key) {
+// A case has no two orders of the same name, and no more orders than the file has lines.
+proof fn orders_are_distinct_and_no_more_than_lines(lines: [Line], key: names.Key) {
   claim if history_in(lines, key) is some(history) {
     history.orders.size <= lines.size and dockets.have_distinct_names(history.orders)
   }
 
-  if lines.size > 0 { histories_are_tidy(lines[..lines.size - 1], key) }
+  if lines.size > 0 {
+    orders_are_distinct_and_no_more_than_lines(lines[..lines.size - 1], key)
+  }
 }
 
 // Whether the lines are the same, except for how an order spells its case or its target.

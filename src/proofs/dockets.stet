@@ -50,7 +50,7 @@ pub proof fn a_shared_order_keeps_agreement(
 ) {
   require hearings.agree(a, b, as_of), have_distinct_names(a), have_distinct_names(b)
   require written.entered <= as_of, fits(listing, a, written), fits(listing, b, written)
-  require a.size <= 1 << 56, b.size <= 1 << 56
+  require a.size <= hearings.max_orders, b.size <= hearings.max_orders
 
   spec (x, y) = (recorded(a, written), recorded(b, written))
   claim hearings.agree(a + [x], b + [y], as_of)

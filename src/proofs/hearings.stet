@@ -1,8 +1,16 @@
 // Rules that compare two settings of one case.
 part of hearings
 
-spec fn is_known(orders: [Order], as_of: Date, at: Int) -> Bool {
-  0 <= at < orders.size and orders[at].entered <= as_of
+// `is_right` leaves no choice, so two right settings of one day are the same.
+pub proof fn one_setting_is_right(
+  listing: Listing,
+  orders: [Order],
+  as_of: Date,
+  x: Setting,
+  y: Setting,
+) {
+  require is_right(listing, orders, as_of, x), is_right(listing, orders, as_of, y)
+  claim x == y
 }
 
 // Whether the order at `at` has been entered, and no order in force at `end` or below vacates it.
@@ -128,15 +136,4 @@ pub proof fn a_vacated_order_might_never_have_been_entered(
   claim setting(listing, after, as_of) == setting(listing, without, as_of)
 
   in_force_alike_above(after, without, as_of, before.size, 0)
-}
-
-pub proof fn one_setting_is_right(
-  listing: Listing,
-  orders: [Order],
-  as_of: Date,
-  x: Setting,
-  y: Setting,
-) {
-  require is_right(listing, orders, as_of, x), is_right(listing, orders, as_of, y)
-  claim x == y
 }
