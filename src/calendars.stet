@@ -1,5 +1,9 @@
 // Reads a whole calendar file.
-part proofs/calendars
+part proofs/calendars/mistakes
+part proofs/calendars/known_names
+part proofs/calendars/later_entries
+part proofs/calendars/respelling
+part proofs/calendars/remarks
 
 import time { Date }
 import ./dockets { Docket }
@@ -66,6 +70,18 @@ fn read_line(line: [u8]) -> Line {
 }
 
 pub fn read_lines(file: [u8]) -> List<Line> { split_lines(file).map(read_line) }
+
+spec fn is_entered_by(line: Line, as_of: Date) -> Bool {
+  line is :entry(entry) and match entry.body {
+    :listing(listing) => listing.entered <= as_of
+    :order(order) => order.entered <= as_of
+  }
+}
+
+// The listings and orders that were entered by `as_of`, in the file's order.
+pub spec fn known_entries(lines: [Line], as_of: Date) -> [Line] {
+  lines.filter(line => is_entered_by(line, as_of))
+}
 
 // What the good lines say of a case.
 pub spec fn history_in(lines: [Line], key: names.Key) -> History? {
