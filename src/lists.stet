@@ -47,22 +47,23 @@ spec fn has_moved_off(calendar: Calendar, as_of: Date, chosen: Choices, row: Mov
 spec fn moved_are_in_order(moved: [MovedHearing]) -> Bool {
   every i, first in moved {
     every j in i + 1..moved.size {
-      first.hearing.case_name != moved[j].hearing.case_name and moved_comes_before(first, moved[j])
+      first.hearing.docket.case_name != moved[j].hearing.docket.case_name
+        and moved_comes_before(first, moved[j])
     }
   }
 }
 
 spec fn moved_comes_before(a: MovedHearing, b: MovedHearing) -> Bool {
   (x, y) = (a.move.old_setting.date.value, b.move.old_setting.date.value)
-  x < y or (x == y and a.hearing.case_name < b.hearing.case_name)
+  x < y or (x == y and a.hearing.docket.case_name < b.hearing.docket.case_name)
 }
 
 spec fn has_case(fitting: [Hearing], name: Str) -> Bool {
-  any hearing in fitting { hearing.case_name == name }
+  any hearing in fitting { hearing.docket.case_name == name }
 }
 
 spec fn has_moved_case(moved: [MovedHearing], name: Str) -> Bool {
-  any row in moved { row.hearing.case_name == name }
+  any row in moved { row.hearing.docket.case_name == name }
 }
 
 spec fn ever_fitted(docket: Docket, chosen: Choices, as_of: Date) -> Bool {
@@ -94,21 +95,19 @@ fn list_tables(calendar: Calendar, as_of: Date, chosen: Choices) -> Tables {
       }
     }
 
-    invariant every hearing in fitting { not _rest.has(names.key_of(hearing.case_name)) }
-    invariant every row in moved { not _rest.has(names.key_of(row.hearing.case_name)) }
+    invariant every hearing in fitting { not _rest.has(names.key_of(hearing.docket.case_name)) }
+    invariant every row in moved { not _rest.has(names.key_of(row.hearing.docket.case_name)) }
     invariant every i, first in fitting {
-      every j, second in fitting { i == j or first.case_name != second.case_name }
+      every j, second in fitting { i == j or first.docket.case_name != second.docket.case_name }
     }
 
     invariant every i, first in moved {
       every j, second in moved {
-        i == j or first.hearing.case_name != second.hearing.case_name
+        i == j or first.hearing.docket.case_name != second.hearing.docket.case_name
       }
     }
 
-    if docket.listing.entered > as_of { continue }
-    setting = hearings.setting(docket.listing, docket.orders, as_of)
-    hearing = Hearing { case_name: docket.case_name, setting, docket }
+    hearing = hearing_as_of(docket, as_of) else continue
     if chosen.fit(hearing.setting) {
       fitting.push(hearing)
     } else if moves.last_move(docket, chosen, as_of) is some(move) {
@@ -116,8 +115,9 @@ fn list_tables(calendar: Calendar, as_of: Date, chosen: Choices) -> Tables {
     }
   }
 
-  fitting.sort_by(hearing => (hearing.setting.date.value, hearing.case_name))
-  moved.sort_by(row => (row.move.old_setting.date.value, row.hearing.case_name))
+  sort_hearings(edit fitting)
+  moved.sort_by(row => row.hearing.docket.case_name[..])
+  moved.sort_by(row => row.move.old_setting.date.value)
   Tables { fitting, moved }
 }
 
@@ -144,7 +144,7 @@ fn moved_rows(moved: [MovedHearing]) -> List<List<Text>> {
     MovedHearing { hearing, move } = row
     rows.push([
       "{move.old_setting.date.value}",
-      hearing.case_name,
+      hearing.docket.case_name,
       move.old_setting.room.value,
       move.old_setting.judge.value,
       "{move.day}",

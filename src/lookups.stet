@@ -6,7 +6,8 @@ pub fn render_case(calendar: Calendar, as_of: Date, name: Str) -> Text? {
   // The page holds the rows of the hearing that was found and its orders, and nothing else.
   claim if find_hearing(calendar, as_of, name) is some(found) {
     heading = "Hearing calendar as known on ".bytes + time.date_text(as_of) + "\n"
-    start = heading + case_line(found.case_name) + "\n" + columns.format(hearing_rows([found]))
+    start =
+      heading + case_line(found.docket.case_name) + "\n" + columns.format(hearing_rows([found]))
     orders_part = columns.format(order_rows([found], as_of))
     result is some(page)
       and if all_order_cells([found], as_of).is_empty() {
@@ -19,7 +20,7 @@ pub fn render_case(calendar: Calendar, as_of: Date, name: Str) -> Text? {
   }
 
   hearing = try find_hearing(calendar, as_of, name)
-  title = "Hearing calendar as known on {as_of}\n{case_line(hearing.case_name)}\n"
+  title = "Hearing calendar as known on {as_of}\n{case_line(hearing.docket.case_name)}\n"
   shown = [hearing]
   title + hearings_table(shown) + orders_table(shown, as_of)
 }
@@ -27,15 +28,10 @@ pub fn render_case(calendar: Calendar, as_of: Date, name: Str) -> Text? {
 fn find_hearing(calendar: Calendar, as_of: Date, name: Str) -> Hearing? {
   claim (result is not none) == calendars.is_listed_by(calendar.history(names.key_of(name)), as_of)
   claim if result is some(hearing) {
-    names.are_same(hearing.case_name, name) and is_known_hearing(calendar, as_of, hearing)
+    names.are_same(hearing.docket.case_name, name) and is_known_hearing(calendar, as_of, hearing)
   }
 
-  docket = try calendar.dockets.get(names.key(name))
-
-  // A later listing mustn't influence the answer, even by showing that its case exists.
-  if docket.listing.entered > as_of { return none }
-  setting = hearings.setting(docket.listing, docket.orders, as_of)
-  Hearing { case_name: docket.case_name, setting, docket }
+  hearing_as_of(try calendar.dockets.get(names.key(name)), as_of)
 }
 
 fn case_line(case_name: Str) -> Text { "For case {columns.safe_text(case_name)}\n" }

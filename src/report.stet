@@ -17,7 +17,22 @@ import ./hearings { Action, Order, Part, Setting }
 import ./moves { Move }
 import ./names
 
-data Hearing { case_name: Str, setting: Setting, docket: read Docket }
+// A case, with its setting on the chosen day.
+data Hearing { docket: read Docket, setting: Setting }
+
+// Returns none if the case wasn't listed by `as_of`. A later listing mustn't influence a page, even
+// by showing that its case exists.
+fn hearing_as_of(docket: Docket, as_of: Date) -> Hearing? {
+  if docket.listing.entered > as_of { return none }
+  Hearing { docket, setting: hearings.setting(docket.listing, docket.orders, as_of) }
+}
+
+// By the hearing's date, and then by the case's name. Two stable sorts are faster than one by the
+// pair, which would fetch both dockets for each comparison.
+fn sort_hearings(edit shown: List<Hearing>) {
+  shown.sort_by(hearing => hearing.docket.case_name[..])
+  shown.sort_by(hearing => hearing.setting.date.value)
+}
 
 pub fn render(calendar: Calendar, as_of: Date) -> Text {
   // The page holds the rows of all the known hearings and their orders, and nothing else.
@@ -43,8 +58,8 @@ pub fn render(calendar: Calendar, as_of: Date) -> Text {
 }
 
 spec fn is_known_hearing(calendar: Calendar, as_of: Date, hearing: Hearing) -> Bool {
-  calendar.dockets.get(names.key_of(hearing.case_name)) is some(docket)
-    and hearing.case_name == docket.case_name
+  calendar.dockets.get(names.key_of(hearing.docket.case_name)) is some(docket)
+    and hearing.docket.case_name == docket.case_name
     and hearing.docket.listing == docket.listing
     and hearing.docket.orders == docket.orders
     and docket.listing.entered <= as_of
@@ -57,18 +72,17 @@ spec fn has_right_setting(hearing: Hearing, as_of: Date) -> Bool {
 
 spec fn comes_before(a: Hearing, b: Hearing) -> Bool {
   a.setting.date.value < b.setting.date.value
-    or (a.setting.date.value == b.setting.date.value and a.case_name < b.case_name)
+    or (a.setting.date.value == b.setting.date.value and a.docket.case_name < b.docket.case_name)
 }
 
 spec fn are_in_order(known: [Hearing]) -> Bool {
   every i, first in known {
     every j in i + 1..known.size {
-      first.case_name != known[j].case_name and comes_before(first, known[j])
+      first.docket.case_name != known[j].docket.case_name and comes_before(first, known[j])
     }
   }
 }
 
-// Sorted by the hearing's date, and then by the case's name.
 fn known_hearings(calendar: Calendar, as_of: Date) -> List<Hearing> {
   // Each hearing is that of a known case, and has that case's own setting.
   claim every hearing in result { is_known_hearing(calendar, as_of, hearing) }
@@ -76,7 +90,7 @@ fn known_hearings(calendar: Calendar, as_of: Date) -> List<Hearing> {
   // No known case is left out.
   claim every _, docket in calendar.dockets {
     if docket.listing.entered <= as_of {
-      any hearing in result { hearing.case_name == docket.case_name }
+      any hearing in result { hearing.docket.case_name == docket.case_name }
     }
   }
 
@@ -85,17 +99,16 @@ fn known_hearings(calendar: Calendar, as_of: Date) -> List<Hearing> {
 
   var known = List<Hearing>()
   for _, docket in calendar.dockets {
-    invariant every hearing in known { not _rest.has(names.key_of(hearing.case_name)) }
+    invariant every hearing in known { not _rest.has(names.key_of(hearing.docket.case_name)) }
     invariant every i, first in known {
-      every j, second in known { i == j or first.case_name != second.case_name }
+      every j, second in known { i == j or first.docket.case_name != second.docket.case_name }
     }
 
-    if docket.listing.entered > as_of { continue }
-    setting = hearings.setting(docket.listing, docket.orders, as_of)
-    known.push(Hearing { case_name: docket.case_name, setting, docket })
+    hearing = hearing_as_of(docket, as_of) else continue
+    known.push(hearing)
   }
 
-  known.sort_by(hearing => (hearing.setting.date.value, hearing.case_name))
+  sort_hearings(edit known)
   known
 }
 
@@ -113,7 +126,7 @@ fn hearing_rows(known: [Hearing]) -> List<List<Text>> {
     Setting { date, room, judge } = hearing.setting
     rows.push([
       "{date.value}",
-      hearing.case_name,
+      hearing.docket.case_name,
       room.value,
       judge.value,
       source_name(hearing.docket.orders, date.source),
@@ -160,7 +173,7 @@ fn order_rows(known: [Hearing], as_of: Date) -> List<List<Text>> {
       }
 
       action = describe(hearing.docket.orders, order.action)
-      rows.push([hearing.case_name, order.name, "{order.entered}", action, status])
+      rows.push([hearing.docket.case_name, order.name, "{order.entered}", action, status])
     }
   }
 

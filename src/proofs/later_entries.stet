@@ -34,7 +34,7 @@ proof fn agreeing_calendars_print_alike(a: Calendar, b: Calendar, as_of: Date) {
   // Both know the same cases, each of which gives the same rows, and sorting leaves only one order.
   prove every x in xs {
     every y in ys {
-      if x.case_name == y.case_name { show_alike(x, y, as_of) }
+      if x.docket.case_name == y.docket.case_name { show_alike(x, y, as_of) }
     }
   } by {
     a_case_shows_alike(x, y, as_of)
@@ -53,16 +53,16 @@ spec fn show_alike(x: Hearing, y: Hearing, as_of: Date) -> Bool {
 proof fn the_same_cases_give_the_same_tables(xs: [Hearing], ys: [Hearing], as_of: Date) {
   require are_in_order(xs), are_in_order(ys)
   require every x in xs {
-    any y in ys { x.case_name == y.case_name }
+    any y in ys { x.docket.case_name == y.docket.case_name }
   }
 
   require every y in ys {
-    any x in xs { x.case_name == y.case_name }
+    any x in xs { x.docket.case_name == y.docket.case_name }
   }
 
   require every x in xs {
     every y in ys {
-      if x.case_name == y.case_name { show_alike(x, y, as_of) }
+      if x.docket.case_name == y.docket.case_name { show_alike(x, y, as_of) }
     }
   }
 
@@ -70,14 +70,14 @@ proof fn the_same_cases_give_the_same_tables(xs: [Hearing], ys: [Hearing], as_of
   claim all_order_cells(xs, as_of) == all_order_cells(ys, as_of)
 
   if xs.last() is some(x) and ys.last() is some(y) {
-    prove x.case_name == y.case_name
+    prove x.docket.case_name == y.docket.case_name
     the_same_cases_give_the_same_tables(xs[..xs.size - 1], ys[..ys.size - 1], as_of)
   }
 }
 
 spec fn are_twin_hearings(x: Hearing, y: Hearing, as_of: Date) -> Bool {
   (a, b) = (x.docket.orders, y.docket.orders)
-  x.case_name == y.case_name
+  x.docket.case_name == y.docket.case_name
     and hearings.agree(a, b, as_of)
     and hearings.are_in_force_alike(a, b, as_of, 0)
     and hearings.are_twin_settings(a, b, as_of, x.setting, y.setting)
@@ -86,7 +86,7 @@ spec fn are_twin_hearings(x: Hearing, y: Hearing, as_of: Date) -> Bool {
 proof fn a_case_shows_alike(x: Hearing, y: Hearing, as_of: Date) {
   spec (a, b) = (x.docket.orders, y.docket.orders)
 
-  require x.case_name == y.case_name, x.docket.listing == y.docket.listing
+  require x.docket.case_name == y.docket.case_name, x.docket.listing == y.docket.listing
   require hearings.agree(a, b, as_of), has_right_setting(x, as_of), has_right_setting(y, as_of)
 
   claim show_alike(x, y, as_of)

@@ -43,7 +43,7 @@ pub proof fn since_leaves_out_just_the_earlier_moves(
       // A case that's in both tables has the same move in each.
       prove every x in recent.moved {
         every y in whole.moved {
-          if x.hearing.case_name == y.hearing.case_name {
+          if x.hearing.docket.case_name == y.hearing.docket.case_name {
             y.move.day >= since and moves_show_alike(x, y)
           }
         }
@@ -51,11 +51,11 @@ pub proof fn since_leaves_out_just_the_earlier_moves(
         since_changes_no_move(calendar, as_of, chosen, since, x, y)
       }
 
-      prove every x in recent.moved { has_moved_case(whole.moved, x.hearing.case_name) } by {
+      prove every x in recent.moved { has_moved_case(whole.moved, x.hearing.docket.case_name) } by {
         a_move_that_counts_is_shown(calendar, as_of, narrowed, chosen, x, whole)
       }
 
-      prove every y in kept { has_moved_case(recent.moved, y.hearing.case_name) } by {
+      prove every y in kept { has_moved_case(recent.moved, y.hearing.docket.case_name) } by {
         a_move_that_counts_is_shown(calendar, as_of, chosen, narrowed, y, recent)
       }
 
@@ -72,7 +72,7 @@ proof fn since_changes_no_move(
   x: MovedHearing,
   y: MovedHearing,
 ) {
-  require chosen.since is none, x.hearing.case_name == y.hearing.case_name
+  require chosen.since is none, x.hearing.docket.case_name == y.hearing.docket.case_name
   require has_moved_off(calendar, as_of, Choices { ..chosen, since }, x)
   require has_moved_off(calendar, as_of, chosen, y)
   claim y.move.day >= since and moves_show_alike(x, y)
@@ -100,9 +100,9 @@ proof fn a_move_that_counts_is_shown(
   require has_moved_off(calendar, as_of, chosen, row),
     row.move.day >= (other.since else row.move.day)
   require hold_the_right_cases(calendar, as_of, other, tables)
-  claim has_moved_case(tables.moved, row.hearing.case_name)
+  claim has_moved_case(tables.moved, row.hearing.docket.case_name)
 
-  if calendar.dockets.get(names.key_of(row.hearing.case_name)) is some(docket) {
+  if calendar.dockets.get(names.key_of(row.hearing.docket.case_name)) is some(docket) {
     prove ever_fitted(docket, other, as_of)
   }
 }
@@ -125,7 +125,7 @@ pub proof fn a_list_agrees_with_the_calendar(calendar: Calendar, as_of: Date, ch
         if is_known_hearing(calendar, as_of, hearing) { is_on_calendar(known, hearing) }
       } by {
         prove every other in known {
-          if other.case_name == hearing.case_name {
+          if other.docket.case_name == hearing.docket.case_name {
             other.setting == hearing.setting and hearing_cells(other) == hearing_cells(hearing)
           }
         } by {
@@ -188,7 +188,7 @@ proof fn agreeing_calendars_list_alike(a: Calendar, b: Calendar, as_of: Date, ch
   cases_carry_over(b, a, as_of, chosen, ys, xs)
   prove every x in xs.fitting {
     every y in ys.fitting {
-      if x.case_name == y.case_name { show_alike(x, y, as_of) }
+      if x.docket.case_name == y.docket.case_name { show_alike(x, y, as_of) }
     }
   } by {
     a_case_shows_alike(x, y, as_of)
@@ -196,7 +196,7 @@ proof fn agreeing_calendars_list_alike(a: Calendar, b: Calendar, as_of: Date, ch
 
   prove every x in xs.moved {
     every y in ys.moved {
-      if x.hearing.case_name == y.hearing.case_name { moves_show_alike(x, y) }
+      if x.hearing.docket.case_name == y.hearing.docket.case_name { moves_show_alike(x, y) }
     }
   } by {
     a_move_shows_alike(a, b, as_of, chosen, x, y)
@@ -232,14 +232,14 @@ proof fn cases_carry_over(
 ) {
   require calendars_agree(a, b, as_of), (chosen.since else as_of) <= as_of
   require hold_the_right_cases(a, as_of, chosen, xs), hold_the_right_cases(b, as_of, chosen, ys)
-  claim every x in xs.fitting { has_case(ys.fitting, x.case_name) } by {
+  claim every x in xs.fitting { has_case(ys.fitting, x.docket.case_name) } by {
     a_case_carries_over(a, b, as_of, chosen, x, ys, as_of)
   }
 
-  claim every x in xs.moved { has_moved_case(ys.moved, x.hearing.case_name) } by {
+  claim every x in xs.moved { has_moved_case(ys.moved, x.hearing.docket.case_name) } by {
     prove every day: Date {
       if day <= as_of and moves.fitted_as(x.hearing.docket, chosen, day, x.move.old_setting) {
-        has_moved_case(ys.moved, x.hearing.case_name)
+        has_moved_case(ys.moved, x.hearing.docket.case_name)
       }
     } by {
       a_case_carries_over(a, b, as_of, chosen, x.hearing, ys, day)
@@ -259,19 +259,19 @@ proof fn a_case_carries_over(
   require calendars_agree(a, b, as_of), hold_the_right_cases(b, as_of, chosen, ys)
   require is_known_hearing(a, as_of, x), day <= as_of, moves.fitted_on(x.docket, chosen, day)
   claim if chosen.are_met_by(x.setting) {
-    has_case(ys.fitting, x.case_name)
+    has_case(ys.fitting, x.docket.case_name)
   } else {
-    has_moved_case(ys.moved, x.case_name)
+    has_moved_case(ys.moved, x.docket.case_name)
   }
 
-  key = names.key_of(x.case_name)
+  key = names.key_of(x.docket.case_name)
   prove calendars.histories_agree(a.history(key), b.history(key), as_of)
     and calendars.histories_agree(b.history(key), a.history(key), as_of)
   if b.dockets.get(key) is some(docket) {
     moves.a_fit_carries_over(x.docket, docket, chosen, as_of, day)
     prove ever_fitted(docket, chosen, as_of)
     prove every y: Hearing {
-      if is_known_hearing(b, as_of, y) and y.case_name == x.case_name {
+      if is_known_hearing(b, as_of, y) and y.docket.case_name == x.docket.case_name {
         chosen.are_met_by(y.setting) == chosen.are_met_by(x.setting)
       }
     } by {
@@ -295,11 +295,11 @@ proof fn a_move_shows_alike(
   x: MovedHearing,
   y: MovedHearing,
 ) {
-  require calendars_agree(a, b, as_of), x.hearing.case_name == y.hearing.case_name
+  require calendars_agree(a, b, as_of), x.hearing.docket.case_name == y.hearing.docket.case_name
   require has_moved_off(a, as_of, chosen, x), has_moved_off(b, as_of, chosen, y)
   claim moves_show_alike(x, y)
 
-  key = names.key_of(x.hearing.case_name)
+  key = names.key_of(x.hearing.docket.case_name)
   (p, q) = (x.hearing.docket, y.hearing.docket)
   prove calendars.histories_agree(a.history(key), b.history(key), as_of)
     and calendars.histories_agree(b.history(key), a.history(key), as_of)
@@ -314,18 +314,18 @@ proof fn a_move_shows_alike(
 
 proof fn the_same_moves_give_the_same_table(xs: [MovedHearing], ys: [MovedHearing]) {
   require moved_are_in_order(xs), moved_are_in_order(ys)
-  require every x in xs { has_moved_case(ys, x.hearing.case_name) }
-  require every y in ys { has_moved_case(xs, y.hearing.case_name) }
+  require every x in xs { has_moved_case(ys, x.hearing.docket.case_name) }
+  require every y in ys { has_moved_case(xs, y.hearing.docket.case_name) }
   require every x in xs {
     every y in ys {
-      if x.hearing.case_name == y.hearing.case_name { moves_show_alike(x, y) }
+      if x.hearing.docket.case_name == y.hearing.docket.case_name { moves_show_alike(x, y) }
     }
   }
 
   claim xs.map(moved_cells) == ys.map(moved_cells)
 
   if xs.last() is some(x) and ys.last() is some(y) {
-    prove x.hearing.case_name == y.hearing.case_name
+    prove x.hearing.docket.case_name == y.hearing.docket.case_name
     the_same_moves_give_the_same_table(xs[..xs.size - 1], ys[..ys.size - 1])
   }
 }

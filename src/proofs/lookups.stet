@@ -12,19 +12,19 @@ pub proof fn a_lookup_agrees_with_the_calendar(calendar: Calendar, as_of: Date, 
   claim if known_hearings(calendar, as_of) returns known
       and find_hearing(calendar, as_of, name) returns answer {
     if answer is some(found) {
-      names.are_same(found.case_name, name)
-        and [hearing_cells(found)] == rows_of(known.map(hearing_cells), 1, found.case_name)
+      names.are_same(found.docket.case_name, name)
+        and [hearing_cells(found)] == rows_of(known.map(hearing_cells), 1, found.docket.case_name)
         and all_order_cells([found], as_of)
-          == rows_of(all_order_cells(known, as_of), 0, found.case_name)
+          == rows_of(all_order_cells(known, as_of), 0, found.docket.case_name)
     } else {
-      every hearing in known { not names.are_same(hearing.case_name, name) }
+      every hearing in known { not names.are_same(hearing.docket.case_name, name) }
     }
   } by {
     if known_hearings(calendar, as_of) returns known
         and find_hearing(calendar, as_of, name) returns answer
         and answer is some(found) {
       prove every hearing in known {
-        if hearing.case_name == found.case_name { show_alike(hearing, found, as_of) }
+        if hearing.docket.case_name == found.docket.case_name { show_alike(hearing, found, as_of) }
       } by {
         hearings.one_setting_is_right(
           found.docket.listing, found.docket.orders, as_of, hearing.setting, found.setting,
@@ -37,15 +37,15 @@ pub proof fn a_lookup_agrees_with_the_calendar(calendar: Calendar, as_of: Date, 
 }
 
 proof fn a_case_has_only_its_own_rows(known: [Hearing], found: Hearing, as_of: Date) {
-  spec hearing_part = rows_of(known.map(hearing_cells), 1, found.case_name)
-  spec orders_part = rows_of(all_order_cells(known, as_of), 0, found.case_name)
+  spec hearing_part = rows_of(known.map(hearing_cells), 1, found.docket.case_name)
+  spec orders_part = rows_of(all_order_cells(known, as_of), 0, found.docket.case_name)
 
   require are_in_order(known)
   require every hearing in known {
-    if hearing.case_name == found.case_name { show_alike(hearing, found, as_of) }
+    if hearing.docket.case_name == found.docket.case_name { show_alike(hearing, found, as_of) }
   }
 
-  claim if has_case(known, found.case_name) {
+  claim if has_case(known, found.docket.case_name) {
     hearing_part == [hearing_cells(found)]
       and orders_part == order_cells_above(found, as_of, found.docket.orders.size)
   } else {
@@ -54,13 +54,13 @@ proof fn a_case_has_only_its_own_rows(known: [Hearing], found: Hearing, as_of: D
 
   if known.last() is some(last) {
     a_case_has_only_its_own_rows(known[..known.size - 1], found, as_of)
-    order_rows_name_their_case(last, as_of, last.docket.orders.size, found.case_name)
+    order_rows_name_their_case(last, as_of, last.docket.orders.size, found.docket.case_name)
   }
 }
 
 proof fn order_rows_name_their_case(hearing: Hearing, as_of: Date, end: Int, case_name: Str) {
   spec rows = order_cells_above(hearing, as_of, end)
-  claim rows_of(rows, 0, case_name) == if hearing.case_name == case_name { rows } else { [] }
+  claim rows_of(rows, 0, case_name) == if hearing.docket.case_name == case_name { rows } else { [] }
 
   if end > 0 {
     order_rows_name_their_case(hearing, as_of, end - 1, case_name)

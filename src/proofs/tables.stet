@@ -20,7 +20,7 @@ spec fn hearing_cells(hearing: Hearing) -> [[u8]] {
   orders = hearing.docket.orders
   [
     time.date_text(date.value),
-    hearing.case_name.bytes,
+    hearing.docket.case_name.bytes,
     room.value.bytes,
     judge.value.bytes,
     credit(orders, date.source),
@@ -81,7 +81,7 @@ spec fn order_cells_above(hearing: Hearing, as_of: Date, end: Int) -> [[[u8]]] {
   if order.entered > as_of { return above }
   above + [
     [
-      hearing.case_name.bytes,
+      hearing.docket.case_name.bytes,
       order.name.bytes,
       time.date_text(order.entered),
       action_cell(orders, order.action),
@@ -113,7 +113,7 @@ spec fn moved_cells(row: MovedHearing) -> [[u8]] {
   (was, now) = (row.move.old_setting, row.hearing.setting)
   [
     time.date_text(was.date.value),
-    row.hearing.case_name.bytes,
+    row.hearing.docket.case_name.bytes,
     was.room.value.bytes,
     was.judge.value.bytes,
     time.date_text(row.move.day),
