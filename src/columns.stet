@@ -1,6 +1,6 @@
 // Lines up a table's cells. `unicode.format_table` would drop the marks that keep them in order.
-import printf
 import unicode
+import ./safe_text
 
 const gap = 2
 const left_to_right_mark = '\u{200e}'
@@ -16,7 +16,10 @@ pub fn format(take rows: List<List<Text>>) -> Text {
     widths.grow_to(row.size, 0)
     for at, edit cell in row {
       // Most cells are printable ASCII, which is shown as it is.
-      if not cell.bytes.all(byte => byte is ' '..='~') { cell = kept_in_place(safe_text(cell)) }
+      if not cell.bytes.all(byte => byte is ' '..='~') {
+        cell = kept_in_place(safe_text.for_page(cell))
+      }
+
       widths[at] = max(widths[at], unicode.display_width(cell))
     }
   }
@@ -33,12 +36,6 @@ pub fn format(take rows: List<List<Text>>) -> Text {
   }
 
   text
-}
-
-// Leaves out direction marks, and replaces whatever else could disturb a terminal.
-pub fn safe_text(text: Str) -> Text {
-  unmarked = text.char_list().filter(char => char is not '\u{200e}' | '\u{200f}' | '\u{61c}')
-  printf.replace_control_chars(Text.from_chars(unmarked))
 }
 
 // Unicode's rules would lay out right-to-left text together with the numbers and other such text

@@ -129,7 +129,7 @@ fn choices_line(chosen: Choices) -> Text {
 
   if chosen.room is some(room) { parts.push("room {room.spelling}") }
   if chosen.judge is some(judge) { parts.push("judge {judge.spelling}") }
-  "For {columns.safe_text(parts.join(", "))}\n"
+  "For {safe_text.for_page(parts.join(", "))}\n"
 }
 
 fn moved_rows(moved: [MovedHearing]) -> List<List<Text>> {

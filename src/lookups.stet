@@ -34,4 +34,4 @@ fn find_hearing(calendar: Calendar, as_of: Date, name: Str) -> Hearing? {
   hearing_as_of(try calendar.dockets.get(names.key(name)), as_of)
 }
 
-fn case_line(case_name: Str) -> Text { "For case {columns.safe_text(case_name)}\n" }
+fn case_line(case_name: Str) -> Text { "For case {safe_text.for_page(case_name)}\n" }

@@ -3,8 +3,6 @@
 // hearings FILE --as-of DATE --case CASE
 import cli
 import io
-import printf
-import system
 import time { Date }
 import unicode
 import ./calendars { Calendar }
@@ -13,6 +11,7 @@ import ./entries
 import ./hearings { Part }
 import ./names { Name }
 import ./report
+import ./safe_text
 
 const exit_bad_entries: u8 = 1
 const exit_unreadable: u8 = 2
@@ -164,15 +163,14 @@ fn print_calendar(take file: List<u8>, as_of: Date, view: View) -> u8 {
   contents = take file
   calendar = calendars.parse(contents) catch rejected {
     for mistake in rejected.mistakes {
-      message = printf.replace_control_chars(mistake.message)
-      Log.line("hearings: line {mistake.line_number}: {system.unquoted_line(message)}")
+      Log.line("hearings: line {mistake.line_number}: {safe_text.for_error(mistake.message)}")
     }
 
     return exit_bad_entries
   }
 
   text = page(calendar, as_of, view) catch unknown {
-    name = system.unquoted_line(printf.replace_control_chars(unknown.name))
+    name = safe_text.for_error(unknown.name)
     option = unknown.option
     return io.report(exit_unknown_name, "hearings: --{option}: no {option} is named {name}")
   }

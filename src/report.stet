@@ -16,6 +16,7 @@ import ./dockets { Docket }
 import ./hearings { Action, Order, Part, Setting }
 import ./moves { Move }
 import ./names
+import ./safe_text
 
 // A case, with its setting on the chosen day.
 data Hearing { docket: read Docket, setting: Setting }
