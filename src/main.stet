@@ -95,27 +95,27 @@ fn main() -> u8 {
   }
 
   // All of the file is used, on the day and with the choices that were asked for.
-  claim before print_calendar(file, day, view) {
+  claim before respond(file, day, view) {
     (any io.Reader.read_all returned contents { file == contents })
       and any cli.read<Options> returned options { day == options.as_of and view == options.view() }
   }
 
   // Only a bad command line or a failed read keeps it from being used.
-  claim print_calendar.calls.size == 1
-    or (print_calendar never called and cli.read<Options> failed _)
-    or (print_calendar never called
+  claim respond.calls.size == 1
+    or (respond never called and cli.read<Options> failed _)
+    or (respond never called
       and result == 2
       and (io.reader_or_stdin failed _ or io.Reader.read_all failed _))
 
-  claim every print_calendar returned exit_code { result == exit_code }
-  claim never uses Stdout except [cli.read, cli.report, print_calendar]
+  claim every respond returned exit_code { result == exit_code }
+  claim never uses Stdout except [cli.read, cli.report, respond]
 
   options = cli.read<Options>("hearings", reject_repeats: true) catch e { return cli.report(e) }
   file = io.reader_or_stdin(options.file.path()).read_all() catch e {
     return io.report(exit_unreadable, "hearings: {e}")
   }
 
-  print_calendar(file, options.as_of, options.view())
+  respond(file, options.as_of, options.view())
 }
 
 spec fn has_known_names(lines: [calendars.Line], as_of: Date, chosen: Choices) -> Bool {
@@ -125,8 +125,9 @@ spec fn has_known_names(lines: [calendars.Line], as_of: Date, chosen: Choices) -
     }
 }
 
-// Returns the exit code.
-fn print_calendar(take file: List<u8>, as_of: Date, view: View) -> u8 {
+// Parses the file, and prints the page that was asked for, or else the errors that stop it. Returns
+// the exit code.
+fn respond(take file: List<u8>, as_of: Date, view: View) -> u8 {
   // A refused file gets an error for each mistake, and no calendar.
   claim if calendars.parse(file) fails rejected {
     result == 1 and io.printed() == "" and Log.line.calls.size == rejected.mistakes.size

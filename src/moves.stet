@@ -157,7 +157,11 @@ fn days_in_force(orders: [Order]) -> List<DaySet> {
 }
 
 // A layer for each entry that gives this part of the setting, which says whether its value fits.
-// They rank as in `hearings.setting`, with the listing at position -1.
+// The highest rank wins, so the ranks follow `hearings.setting`:
+// - A room or a judge ranks by the day that it was entered. On a tie the lower in the file wins, so
+//   an order then ranks by its position `at`, and the listing, which is above them all, by -1.
+// - A date ranks by the hearing's date. On a tie the higher in the file wins, so an order then
+//   ranks by `-at`, which is at most 0, and the listing by 1.
 fn layers(docket: Docket, in_force: [DaySet], chosen: Choices, part: Part) -> List<Layer> {
   proved require are_days_in_force(docket.orders, in_force, 0)
   claim are_layers(docket, chosen, part, result, docket.orders.size)
