@@ -1,13 +1,17 @@
 # hearings
 
-Reads a court calendar with appended orders, and prints it as it was known on any date, showing
-which orders produced each hearing's date, room and judge. It also prints the list for a day, a room
-or a judge, with the hearings that have moved off it, and looks up one case.
+A court's clerks keep its hearing calendar in a text file that only grows. Each case has a
+*listing*, which gives its hearing's date, room and judge. Those three together are the hearing's
+*setting*. Dated *orders* are appended below. An order can change the room or the judge, *adjourn*
+the hearing to a later date, or *vacate* an earlier order, which cancels its effect.
 
-    stet build -o tmp/hearings
-    tmp/hearings examples/calendar.txt --as-of 2027-01-19
+This program reads that file, and prints the calendar as it was known on any date, showing which
+orders produced each setting. It also prints the list for a day, a room or a judge, with the
+hearings that have moved off it, and it looks up one case.
 
-examples/calendar.txt holds:
+## Printing the calendar
+
+The file examples/calendar.txt has two listings and five orders:
 
     # ENTERED  | CASE   | listing | DATE       | ROOM | JUDGE
     2027-01-04 | CV-101 | listing | 2027-02-10 | 4    | Ames
@@ -20,8 +24,12 @@ examples/calendar.txt holds:
     2027-01-14 | CV-101 | O-4   | vacate  | O-1
     2027-01-20 | CV-101 | O-5   | vacate  | O-4
 
-On January 19 the adjournment is vacated and the change of room survives. O-5 brings the
-adjournment back a day later.
+From the project's top folder, build the program and print the calendar as of January 19:
+
+    stet build -o tmp/hearings
+    tmp/hearings examples/calendar.txt --as-of 2027-01-19
+
+It prints:
 
     Hearing calendar as known on 2027-01-19
 
@@ -35,19 +43,70 @@ adjournment back a day later.
     CV-101  O-4    2027-01-14  vacate O-1             in force
     CR-7    O-3    2027-01-12  judge Inés Ruiz        in force
 
-An order is *superseded* if it still stands, but its part of the setting comes from another.
+The first table gives each hearing's setting, and where each part of it came from. The second gives
+the orders that had been entered by then. O-4 has vacated the adjournment, so CV-101 is back on
+February 10, and its change of room survives. O-5 brings the adjournment back a day later.
+
 Give `-` as the file to read standard input.
 
-| Exit code | Meaning |
-|-|-|
-| 0 | The calendar or the list was printed, even if it's empty. |
-| 1 | The file has bad entries. Each is reported with its line number, and no calendar or list is printed. |
-| 2 | The command line is wrong, the file can't be read, or a case, room or judge isn't known. |
-| 3 | The calendar or the list couldn't be written. |
-| 101 | The help couldn't be written, or the program met a bug of its own. |
-| 141 | The output's reader went away, as `head` does. No error is printed. |
+## Writing the file
 
-## Lists
+The file is UTF-8 text, with one entry on each line. An entry has one of these five forms:
+
+    ENTERED | CASE | listing | DATE | ROOM | JUDGE
+    ENTERED | CASE | ORDER | adjourn | DATE
+    ENTERED | CASE | ORDER | room | ROOM
+    ENTERED | CASE | ORDER | judge | JUDGE
+    ENTERED | CASE | ORDER | vacate | EARLIER-ORDER
+
+- ENTERED is the day that the entry was made, and DATE is the hearing's. Both are written
+  YYYY-MM-DD.
+- The other words in capitals are names, and a name is any text without a `|`. Spaces around a field
+  are ignored, and no field may be empty. The grammar's own words are written in lower case.
+- Capitals don't matter when names are compared, so an order for `cv-1` belongs to `CV-1`.
+  [Names](#names) has the whole rule.
+- A case is listed once. Its listing may be anywhere above its orders, and not dated after them.
+- An order's name must be new to its case, and can't be `listing` in any capitals.
+- A listing or an adjournment can't be for a day before its own ENTERED. The same day is allowed. To
+  record a past hearing, give the entry its true, earlier date.
+- An adjournment must be to a later date than the hearing had on the day that it was entered, going
+  by the lines above it.
+- `vacate` names an order of the same case that's above it and isn't dated after it. That order may
+  be of any kind, including another `vacate`.
+- Blank lines and lines that begin with `#` are skipped.
+- A remark needs its own line, so a room or a judge can't end in `#`, or have a `#` before a plain
+  space or a tab. A `#` anywhere else is ordinary text, as in `Court #4`.
+
+An entry that breaks one of these rules is reported with its line number, and no calendar is
+printed. That's so whichever date you choose, and whichever case the entry is about.
+
+### Slips that give no error
+
+- **`7 #leak` is taken for a room's name,** and that hearing isn't on room 7's list. A `#` before a
+  no-break space or an invisible character stays part of the name too, though it can look just like
+  a remark.
+- The program never looks at today's date, so **it can't catch an entry that's dated far in the
+  future.** One that's entered as 2072 for 2027 is accepted, and is on no calendar before 2072.
+- **Last year's number can go uncaught too.** A listing with 2026 for 2027 in both its dates is
+  missing from its day's list, and an order that's entered as 2026 can lose to an older one.
+- No order can bring a hearing before its listing's date, so **a listing for too late a day is
+  mended only by editing it,** which changes earlier days' calendars too.
+- The last line needs no ending, so **a script must end that line before it appends.** Otherwise the
+  new entry joins it, and if it's a comment, the entry is lost with no error.
+
+## How a setting is worked out
+
+- Only what was entered on or before the chosen date counts.
+- An order is in force unless an order that's itself in force vacates it.
+- The room and the judge each come from the most recently entered order in force for that part, or
+  else from the listing. Of two orders entered on the same day, the lower in the file wins.
+- The date is the latest that an adjournment in force gives, or else the listing's.
+
+So a backdated order counts from its own date, and vacating may restore a date that has passed. The
+table of orders calls an order *superseded* if it still stands, but its part of the setting comes
+from another.
+
+## Printing a list
 
     hearings FILE --as-of DATE [--on DAY [--through DAY]] [--room ROOM] [--judge JUDGE]
         [--since DAY]
@@ -55,10 +114,11 @@ Give `-` as the file to read standard input.
 Any of `--on`, `--room` and `--judge` prints a list in place of the calendar. A setting *fits* if it
 meets all of those at once. `--on` chooses one hearing date, or with `--through` a span that
 includes both ends. Rooms and judges match as [names](#names) do, so `INÉS RUIZ` finds `Inés Ruiz`.
+This command asks for two weeks' hearings:
 
     tmp/hearings examples/calendar.txt --as-of 2027-01-20 --on 2027-02-08 --through 2027-02-19
 
-prints:
+It prints:
 
     Hearing list as known on 2027-01-20
     For 2027-02-08 through 2027-02-19
@@ -102,11 +162,11 @@ that's given twice, including `--as-of`.
     hearings FILE --as-of DATE --case CASE
 
 This prints the calendar with one case alone. CASE is a whole name, and matches as [names](#names)
-do, so `cv-1` finds `CV-1` and never `CV-10`.
+do, so `cv-1` finds `CV-1` and never `CV-10`. This command looks up CR-7:
 
     tmp/hearings examples/calendar.txt --as-of 2027-01-19 --case cr-7
 
-prints:
+It prints:
 
     Hearing calendar as known on 2027-01-19
     For case CR-7
@@ -128,55 +188,31 @@ bad entry anywhere in the file exits with 1, whether or not the case is there.
 These also exit with 2, and name `--case`: a name that's empty or invisible, `--case` given twice,
 and `--case` with `--on`, `--room` or `--judge`.
 
-## The file
+## Exit codes
 
-The file is UTF-8 text, with one entry on each line:
+| Exit code | Meaning |
+|-|-|
+| 0 | The calendar or the list was printed, even if it's empty. |
+| 1 | The file has bad entries. Each is reported with its line number, and no calendar or list is printed. |
+| 2 | The command line is wrong, the file can't be read, or a case, room or judge isn't known. |
+| 3 | The calendar or the list couldn't be written. |
+| 101 | The help couldn't be written, or the program met a bug of its own. |
+| 141 | The output's reader went away, as `head` does. No error is printed. |
 
-    ENTERED | CASE | listing | DATE | ROOM | JUDGE
-    ENTERED | CASE | ORDER | adjourn | DATE
-    ENTERED | CASE | ORDER | room | ROOM
-    ENTERED | CASE | ORDER | judge | JUDGE
-    ENTERED | CASE | ORDER | vacate | EARLIER-ORDER
+## Names
 
-- ENTERED is the day that the entry was made. Dates are written YYYY-MM-DD. The program never looks
-  at today's date, so it can't catch an entry that's dated far in the future. One that's entered as
-  2072 for 2027 is accepted, and is on no calendar before 2072. **Last year's number can go uncaught
-  too.** A listing with 2026 for 2027 in both its dates is missing from its day's list, and an order
-  that's entered as 2026 can lose to an older one.
-- The other words in capitals are names: any text without a `|`. Spaces around a field are ignored.
-  No field may be empty, or hold only invisible characters. The grammar's own words are written in
-  lower case.
-- Blank lines and lines that begin with `#` are skipped.
-- A remark needs its own line, so a room or a judge can't end in `#`, or have a `#` before a plain
-  space or a tab. A `#` anywhere else is ordinary text, as in `Court #4`. So **`7 #leak` is taken
-  for a room's name,** and that hearing isn't on room 7's list. A `#` before a no-break space or an
-  invisible character stays part of the name too, though it can look just like a remark.
-- No line may hold an ASCII control character other than a tab. A comment can't go on after U+0085,
-  U+2028 or U+2029, since some editors show what follows those as a line of its own.
-- A case is listed once. Its listing may be anywhere above its orders, and not dated after them.
-  No order can bring a hearing before its listing's date, so **a listing for too late a day is
-  mended only by editing it,** which changes earlier days' calendars too.
-- An order's name must be new to its case, and can't be `listing` in any capitals, even with spaces
-  or invisible characters added.
-- A listing or an adjournment can't be for a day before its own ENTERED. The same day is allowed. To
-  record a past hearing, give the entry its true, earlier date.
-- An adjournment must be to a later date than the hearing had on the day that it was entered, going
-  by the lines above it.
-- `vacate` names an order of the same case that's above it and isn't dated after it. That order may
-  be of any kind, including another `vacate`.
-
-The last line needs no ending, so **a script must end that line before it appends.** Otherwise the
-new entry joins it, and if it's a comment, the entry is lost with no error.
-
-### Names
-
-Two names of cases, or of orders in one case, are the same name if, once invisible characters are
-left out, they differ only in capitals, in spaces at either end, or in whether an accented letter is
-one character or two. Everything else counts: `Peña` isn't `Pena`, and `CV 1` isn't `CV1`.
+Two spellings are the same name if, once invisible characters are left out, they differ only in
+capitals, in spaces at either end, or in whether an accented letter is one character or two.
+Everything else counts: `Peña` isn't `Pena`, and `CV 1` isn't `CV1`. This rule serves for cases,
+rooms, judges and the orders of one case.
 
 An order finds its case, and `vacate` its target, under any spelling of the same name. The tables
-show a case as its listing spells it, and an order as its own line does. A list finds rooms and
-judges by the same rule, and the tables show them as the file writes them.
+show a case as its listing spells it, an order as its own line does, and rooms and judges as the
+file writes them.
+
+### Unusual characters
+
+These details seldom matter, unless names are pasted from elsewhere or aren't in English.
 
 - **Letters that merely resemble each other stay different,** such as a Latin and a Cyrillic `C`, or
   `O` and `0`. So do a hyphen and a dash, and two kinds of space inside a name. A case can still be
@@ -185,22 +221,17 @@ judges by the same rule, and the tables show them as the file writes them.
   are one name, and the ligature `ﬁ` is `fi`, but the Turkish `Işık` and `IŞIK` are two.
 - The invisible characters are those that Unicode calls default-ignorable, and the blank Braille
   pattern, U+2800.
-
-In every table, a cell that shows a character in U+0590–U+08FF, U+FB1D–U+FDFF or U+FE70–U+FEFC has
-U+200E just before and after its text, so that a right-to-left name can't swap columns. The marks
-take no width. Second lines and errors get none.
-
-## How a setting is worked out
-
-- Only what was entered on or before the chosen date counts.
-- An order is in force unless an order that's itself in force vacates it.
-- The room and the judge each come from the most recently entered order in force for that part, or
-  else from the listing. Of two orders entered on the same day, the lower in the file wins.
-- The date is the latest that an adjournment in force gives, or else the listing's.
+- No field may hold only invisible characters. An order can't be named `listing` even with spaces or
+  invisible characters added.
+- No line may hold an ASCII control character other than a tab. A comment can't go on after U+0085,
+  U+2028 or U+2029, since some editors show what follows those as a line of its own.
+- In every table, a cell that shows a character in U+0590–U+08FF, U+FB1D–U+FDFF or U+FE70–U+FEFC has
+  U+200E just before and after its text, so that a right-to-left name can't swap columns. The marks
+  take no width. Errors get none, and nor does the second line of a list or a lookup.
 
 ## What's proved, and what's tested
 
-Proved, for any file and any chosen day:
+These are proved, for any file and any chosen day:
 
 - **Lines.** A line is malformed exactly when it breaks the grammar above, and is skipped only if
   it's blank or a comment. Any other is read as it's written. Reading a file never panics.
@@ -216,8 +247,8 @@ Proved, for any file and any chosen day:
 - **Remarks.** No accepted room or judge ends in `#`, or has one before a plain space or a tab.
 - **Past days.** No accepted listing or adjournment is for a day before it was entered. Vacating may
   still restore a date that has passed.
-- **Settings.** The date, room and judge follow the four rules above, and each is credited to the
-  listing or the order that gave it.
+- **Settings.** The date, room and judge follow the four rules in "How a setting is worked out", and
+  each is credited to the listing or the order that gave it.
 - **Later entries.** Two accepted files print the same calendar, lists and lookups, byte for byte,
   if they have the same entries up to the chosen day, in the same sequence. Later listings and
   orders may stand anywhere in either. A later entry that's bad still stops them.
@@ -238,7 +269,8 @@ Proved, for any file and any chosen day:
   doesn't, but fitted at the end of an earlier day, has one row, in the second. No other hearing is
   in either. `--since DAY` leaves out exactly the moves whose `Moved` is before DAY. Each row has
   the setting that the chosen day's calendar gives, and in the first table the same sources. A
-  move's old setting, its day and its orders, and the order of the rows, are as "Lists" describes.
+  move's old setting, its day and its orders, and the order of the rows, are as "Printing a list"
+  describes.
 - **Known names.** An accepted file's list is refused exactly when no listing or order entered by
   the chosen day gives its room, or none gives its judge. So later entries make no difference.
 - **Lookups.** A lookup has exactly the rows that the chosen day's calendar has for the case of that
@@ -253,21 +285,28 @@ The proofs take Stet's libraries as given for reading the command line and the f
 spaces and invisible characters. They say nothing of a run that exhausts memory or is killed, as by
 a closed pipe. Apart from reading the file and working out a setting, they don't rule out a panic.
 
-Only tested:
+These are only tested:
 
-- Which spellings are the same name, of a case, an order, a room or a judge, including which are the
+- The right spellings count as the same name, of a case, an order, a room or a judge, and as the
   word `listing`. Every rule above that matches names relies on this.
-- The second line of a list or a lookup, including that it names the right choices or case.
-- The text of each error, including that it shows the line number that was collected.
-- That rows are printed as aligned columns, with marks around right-to-left cells, and that no name
-  can disturb a terminal from a table, a second line or an error.
-- That each option is taken for the right choice, as `--room` is for the room, and that a wrong
-  command line exits with 2.
-- Exit code 141.
-- That deleting all the entries after some day leaves a valid file valid.
+- The second line of a list or a lookup is right, and names the right choices or case.
+- Each error has the right text, and shows the line number that was collected.
+- Rows are printed as aligned columns, with marks around right-to-left cells, and no name can
+  disturb a terminal from a table, a second line or an error.
+- Each option is taken for the right choice, as `--room` is for the room, and a wrong command line
+  exits with 2.
+- The command exits with 141 when its reader goes away.
+- Deleting all the entries after some day leaves a valid file valid.
 
 Two slow, separate models also check the program. One judges which lines of generated and damaged
 files are bad, and the other writes out the calendars, lists and lookups of generated files.
+
+To check all of this, run `stet prove --thorough` and then `stet test --thorough --scripts`. The
+claims are beside the code in src/, and the longer proofs are in src/proofs/. The tests in
+src/command_tests/ run the whole command, with a file for each subject. The slow models are
+src/file_model.tests and src/report_model.tests.
+
+## Speed and memory
 
 The whole file is held in memory. One with a million entries takes one or two seconds and 600 to
 950 MB, and one with four million takes 7 seconds. Each adjournment is checked against all of its
